@@ -1,0 +1,102 @@
+// Lists the dates from `first` to `last` that are among these days.
+fn matches(days: Days, first: Str, last: Str) -> Text {
+  dates = parse_date(first).through(parse_date(last))
+  dates.filter(date => days.includes(date)).map(date => "{date}").join(" ")
+}
+
+test "no list means every day, and an empty list means none" (date: Date) {
+  expect Days {}.includes(date)
+  expect not Days { weekdays: [] }.includes(date) and not Days { monthly: [] }.includes(date)
+  expect not Days { seasons: [] }.includes(date) and not Days { dates: [] }.includes(date)
+}
+
+test "weekdays" {
+  weekend = Days { weekdays: [:sunday, :saturday] }
+  expect matches(weekend, "2027-01-01", "2027-01-09") == "2027-01-02 2027-01-03 2027-01-09"
+  expect matches(weekend, "1969-12-26", "1970-01-03") == "1969-12-27 1969-12-28 1970-01-03"
+}
+
+test "the last Friday is the fourth or the fifth" {
+  days = Days { monthly: [:last(:friday)] }
+  expect matches(days, "2027-01-01", "2027-04-30") == "2027-01-29 2027-02-26 2027-03-26 2027-04-30"
+  expect matches(days, "2036-02-01", "2036-02-29") == "2036-02-29"
+}
+
+test "a month without the day is skipped" {
+  fifth_friday = Days { monthly: [:nth(5, :friday)] }
+  expect matches(fifth_friday, "2027-01-01", "2027-04-30") == "2027-01-29 2027-04-30"
+  expect matches(Days { monthly: [:day(31)] }, "2027-01-01", "2027-04-30")
+    == "2027-01-31 2027-03-31"
+  expect matches(Days { monthly: [:last_day] }, "2100-02-01", "2100-03-31")
+    == "2100-02-28 2100-03-31"
+}
+
+test "a date has to match every list" {
+  thanksgiving = Days { monthly: [:nth(4, :thursday)], seasons: [Season.parse("11-01", "11-30")] }
+  expect matches(thanksgiving, "2027-01-01", "2029-12-31") == "2027-11-25 2028-11-23 2029-11-22"
+
+  unlucky = Days {
+    weekdays: [:friday],
+    monthly: [:day(13)],
+    dates: [DateRange.parse("2026-03-01", "2026-12-31")],
+  }
+
+  expect matches(unlucky, "2026-01-01", "2027-12-31") == "2026-03-13 2026-11-13"
+}
+
+test "a season may run over the new year" {
+  days = Days { seasons: [Season.parse("12-31", "01-02")] }
+  expect matches(days, "2026-06-01", "2027-06-01") == "2026-12-31 2027-01-01 2027-01-02"
+}
+
+test "February 29 is only in leap years, even as a season's end" {
+  leap_day = Days { seasons: [Season.parse("02-29", "02-29")] }
+  expect matches(leap_day, "2027-01-01", "2029-12-31") == "2028-02-29"
+
+  ending = Days { seasons: [Season.parse("02-28", "02-29")] }
+  expect matches(ending, "2027-01-01", "2028-12-31") == "2027-02-28 2028-02-28 2028-02-29"
+
+  starting = Days { seasons: [Season.parse("02-29", "03-01")] }
+  expect matches(starting, "2027-01-01", "2028-12-31") == "2027-03-01 2028-02-29 2028-03-01"
+}
+
+test "dates include both ends, in any order" {
+  days = Days {
+    dates: [DateRange.parse("2027-12-31", "2028-01-01"), DateRange.day(parse_date("2027-05-06"))],
+  }
+
+  expect matches(days, "2026-01-01", "2029-01-01") == "2027-05-06 2027-12-31 2028-01-01"
+}
+
+test "days that don't exist, and dates that run backward, are refused" {
+  expect Season.parse("02-30", "03-01") fails InvalidInput { given: "02-30", .. }
+  expect Season.parse("01-01", "31-12") fails InvalidInput { given: "31-12", .. }
+  expect DateRange.parse("2027-02-01", "2027-02-29") fails InvalidInput { given: "2027-02-29", .. }
+  expect DateRange.parse("2027-02-02", "2027-02-01") fails InvalidInput { .. }
+}
+
+test "monthly days are those found by listing the month" (month: time.YearMonth) {
+  dates = month.first_day().through(month.last_day())
+  expect dates.filter(date => MonthlyDay.last_day.includes(date)) == dates.last_items(1)
+  for index, weekday in Weekday.all {
+    listed = dates.filter(date => date.weekday() == index + 1)
+    expect dates.filter(date => MonthlyDay.last(weekday).includes(date)) == listed.last_items(1)
+    for occurrence in 1..=5 {
+      found = dates.filter(date => MonthlyDay.nth(occurrence, weekday).includes(date))
+      expect found == listed[occurrence - 1..].first_items(1)
+    }
+  }
+}
+
+test "a season is what a walk from its first day to its last passes" (season: Season) {
+  year = parse_date("2028-01-01").through(parse_date("2028-12-31"))
+  var at =
+    try year.find_where(date => MonthDay { month: date.month, day: date.day } == season.first)
+  var passed: List<Date> = [year[at]]
+  while MonthDay { month: year[at].month, day: year[at].day } != season.last {
+    at = (at + 1) % year.size
+    passed.push(year[at])
+  }
+
+  expect year.filter(date => season.includes(date)) == passed.sorted()
+}
