@@ -5,7 +5,7 @@ pub module
 
 must only panic explicitly
 
-import ./clock_times { day_of }
+import ./clock_times { day_of, last_minute }
 import ./days
 import ./ranking { DayPlan, replacing_rule }
 
@@ -50,4 +50,45 @@ pub fn Schedule.at(self, minute: LocalMinute) -> Lookup<Value> {
   index = replacing_rule(@rules, day)
     else return Lookup { value: @default, rule: none, is_default: true }
   Lookup { value: @default, rule: @rules[index], is_default: true }
+}
+
+// A period with one value throughout.
+pub data Stretch<Value: Owned> { period: Period, value: Value }
+
+// Divides a period into the fewest stretches that have one value each, in order.
+pub fn Schedule.stretches(self, period: Period) -> List<Stretch<Value>> {
+  var stretches = List<Stretch<Value>>()
+  var start = period.start.number, plan = DayPlan(@rules, day_of(start))
+  while start < period.end.number {
+    value = @value_by_plan(edit plan, start)
+    end = @stretch_end(edit plan, start, period.end.number)
+    stretches.push(Stretch {
+      period: Period { start: LocalMinute { number: start }, end: LocalMinute { number: end } },
+      value,
+    })
+
+    start = end
+  }
+
+  stretches
+}
+
+// Returns the first minute after `start` that has another value, or else `limit`.
+fn Schedule.stretch_end(self, edit plan: DayPlan, start: MinuteNumber, limit: Int) -> Int {
+  require start < limit <= last_minute + 1
+
+  value = @value_by_plan(edit plan, start)
+  var edge = plan.next_edge(start)
+  while edge < limit {
+    if @value_by_plan(edit plan, edge) != value { return edge }
+    edge = plan.next_edge(edge)
+  }
+
+  limit
+}
+
+// Moves the plan to this minute's day if it's for another, so that a walk plans each day once.
+fn Schedule.value_by_plan(self, edit plan: DayPlan, minute: MinuteNumber) -> Value {
+  if plan.day != day_of(minute) { plan = DayPlan(@rules, day_of(minute)) }
+  if plan.winner(@rules, minute) is some(index) { @rules[index].value } else { @default }
 }

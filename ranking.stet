@@ -76,3 +76,15 @@ pub fn DayPlan.winner<Value: Owned>(self, rules: [Rule<Value>], minute: Int) -> 
 
   best
 }
+
+// Returns the first minute after this one at which a span starts or ends, or else the day's end.
+// The winner can't change before then.
+pub fn DayPlan.next_edge(self, minute: Int) -> Int {
+  var edge = (@day + 1) * minutes_per_day
+  for piece in @pieces {
+    if minute < piece.start { edge = min(edge, piece.start) }
+    if minute < piece.end { edge = min(edge, piece.end) }
+  }
+
+  edge
+}
