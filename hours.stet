@@ -52,6 +52,19 @@ pub fn Schedule.at(self, minute: LocalMinute) -> Lookup<Value> {
   Lookup { value: @default, rule: @rules[index], is_default: true }
 }
 
+// From the minute `at`, the value is `value`.
+pub data Change<Value: Owned> { at: LocalMinute, value: Value }
+
+// Returns the first minute after `after` that has another value, if that's at most `horizon` later.
+pub fn Schedule.next_change(self, after: LocalMinute, horizon: Duration) -> Change<Value>? {
+  last = min(after.number + horizon / 1m, last_minute)
+  if last <= after.number { return none }
+  var plan = DayPlan(@rules, day_of(after.number))
+  end = @stretch_end(edit plan, after.number, last + 1)
+  if end > last { return none }
+  Change { at: LocalMinute { number: end }, value: @value_by_plan(edit plan, end) }
+}
+
 // A period with one value throughout.
 pub data Stretch<Value: Owned> { period: Period, value: Value }
 

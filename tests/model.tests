@@ -120,3 +120,13 @@ test "stretches are the model's runs of equal values" (world: World, a: Offset, 
   stretches = world.schedule().stretches(Period(world.minute(start), world.minute(end)))
   expect stretches.map(stretch => (stretch.period, stretch.value)) == expected
 }
+
+test "the next change is the model's first other value" (world: World, a: Offset, b: Offset) {
+  (after, last) = each((min(a, b), max(a, b)), (a, minute_count - 1))
+  cells = world.paint()[after..=last]
+  expected = cells
+    .find_where(cell => cell.value != cells[0].value)
+    .map(wait => (world.minute(after + wait), cells[wait].value))
+  found = world.schedule().next_change(world.minute(after), (last - after) * 1m)
+  expect found.map(change => (change.at, change.value)) == expected
+}
