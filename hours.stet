@@ -86,6 +86,34 @@ pub fn Schedule.stretches(self, period: Period) -> List<Stretch<Value>> {
   stretches
 }
 
+pub data Total<Value: Owned> { value: Value, minutes: Int }
+
+// Counts a period's minutes under each value that occurs in it, in order of first appearance.
+pub fn Schedule.totals(self, period: Period) -> List<Total<Value>> {
+  // This doesn't call `stretches`, whose list would grow with the period.
+  var totals = List<Total<Value>>()
+  var start = period.start.number, plan = DayPlan(@rules, day_of(start))
+  while start < period.end.number {
+    value = @value_by_plan(edit plan, start)
+    end = @stretch_end(edit plan, start, period.end.number)
+    add_minutes(edit totals, value, end - start)
+    start = end
+  }
+
+  totals
+}
+
+fn add_minutes<Value: Owned + Equal>(
+  edit totals: List<Total<Value>>,
+  take value: Value,
+  minutes: Int,
+) {
+  match totals.find_where(total => total.value == value) {
+    some(index) => totals[index].minutes += minutes
+    none => totals.push(Total { value, minutes })
+  }
+}
+
 // Returns the first minute after `start` that has another value, or else `limit`.
 fn Schedule.stretch_end(self, edit plan: DayPlan, start: MinuteNumber, limit: Int) -> Int {
   require start < limit <= last_minute + 1

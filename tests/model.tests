@@ -130,3 +130,12 @@ test "the next change is the model's first other value" (world: World, a: Offset
   found = world.schedule().next_change(world.minute(after), (last - after) * 1m)
   expect found.map(change => (change.at, change.value)) == expected
 }
+
+test "totals are the model's counts" (world: World, a: Offset, b: Offset) {
+  (start, end) = each((min(a, b), max(a, b)), (0, minute_count - 1))
+  var counts = Map<Int, Int>()
+  for cell in world.paint()[start..end] { counts.increment(cell.value) }
+  totals = world.schedule().totals(Period(world.minute(start), world.minute(end)))
+  expect totals.map(total => (total.value, total.minutes))
+    == counts.map((value, minutes) => (value, minutes))
+}
