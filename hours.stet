@@ -7,7 +7,7 @@ must only panic explicitly
 
 import ./clock_times { day_of, last_minute }
 import ./days
-import ./ranking { DayPlan, replacing_rule }
+import ./ranking { DayPlan, replaces, replacing_rule, winner_at }
 
 pub type LocalMinute = clock_times.LocalMinute
 pub type MinuteNumber = clock_times.MinuteNumber
@@ -31,6 +31,11 @@ pub type Effect = ranking.Effect
 // `default` is the value of every minute that no rule covers.
 pub data Schedule<Value: Owned + Copy + Equal> { default: Value, rules: List<Rule<Value>> = [] }
 
+// The value that the rules give this minute number. Every call's claims are in terms of this.
+pub spec fn Schedule.value_at(self, minute: Int) -> Value {
+  if winner_at(@rules, minute) is some(index) { @rules[index].value } else { @default }
+}
+
 pub data Lookup<Value: Owned> {
   value: Value,
   // The rule whose span won. If no span covers the minute, it's the highest rule that replaced the
@@ -42,6 +47,24 @@ pub data Lookup<Value: Owned> {
 
 // Returns the value at a local time, and the rule that's responsible for it.
 pub fn Schedule.at(self, minute: LocalMinute) -> Lookup<Value> {
+  spec winner = winner_at(@rules, minute.number)
+  spec today = minute.number.floor_div(1440)
+
+  claim identical(result.value, @value_at(minute.number))
+  claim result.is_default == (winner is none)
+  claim if winner is some(index) { result.rule is some(rule) and identical(rule, @rules[index]) }
+
+  // With no winner, the rule is one that replaces the day, and none that does has a higher rank.
+  claim if winner is none and result.rule is some(rule) {
+    replaces(rule, today) and any listed in @rules { identical(listed, rule) }
+  }
+
+  claim every other in @rules {
+    if winner is none and replaces(other, today) {
+      result.rule is some(rule) and rule.rank >= other.rank
+    }
+  }
+
   day = day_of(minute.number)
   if DayPlan(@rules, day).winner(@rules, minute.number) is some(index) {
     return Lookup { value: @rules[index].value, rule: @rules[index], is_default: false }
@@ -116,11 +139,14 @@ fn add_minutes<Value: Owned + Equal>(
 
 // Returns the first minute after `start` that has another value, or else `limit`.
 fn Schedule.stretch_end(self, edit plan: DayPlan, start: MinuteNumber, limit: Int) -> Int {
-  require start < limit <= last_minute + 1
+  proved require start < limit <= last_minute + 1 and plan.follows(@rules)
+  claim start < result <= limit and plan.follows(@rules)
 
   value = @value_by_plan(edit plan, start)
   var edge = plan.next_edge(start)
   while edge < limit {
+    invariant start < edge and plan.follows(@rules)
+
     if @value_by_plan(edit plan, edge) != value { return edge }
     edge = plan.next_edge(edge)
   }
@@ -130,6 +156,10 @@ fn Schedule.stretch_end(self, edit plan: DayPlan, start: MinuteNumber, limit: In
 
 // Moves the plan to this minute's day if it's for another, so that a walk plans each day once.
 fn Schedule.value_by_plan(self, edit plan: DayPlan, minute: MinuteNumber) -> Value {
+  proved require plan.follows(@rules)
+  claim plan.follows(@rules) and plan.has_minute(minute)
+  claim identical(result, @value_at(minute))
+
   if plan.day != day_of(minute) { plan = DayPlan(@rules, day_of(minute)) }
   if plan.winner(@rules, minute) is some(index) { @rules[index].value } else { @default }
 }
