@@ -80,6 +80,17 @@ pub data Change<Value: Owned> { at: LocalMinute, value: Value }
 
 // Returns the first minute after `after` that has another value, if that's at most `horizon` later.
 pub fn Schedule.next_change(self, after: LocalMinute, horizon: Duration) -> Change<Value>? {
+  spec start = after.number
+  spec reach = min(start + horizon.micros().floor_div(60_000_000), last_minute)
+
+  claim match result {
+    some(change) => start < change.at.number <= reach
+      and change.value == @value_at(change.at.number)
+      and change.value != @value_at(start)
+      and every minute in start..change.at.number { @value_at(minute) == @value_at(start) }
+    none => every minute in start..=reach { @value_at(minute) == @value_at(start) }
+  }
+
   last = min(after.number + horizon / 1m, last_minute)
   if last <= after.number { return none }
   var plan = DayPlan(@rules, day_of(after.number))
@@ -93,9 +104,21 @@ pub data Stretch<Value: Owned> { period: Period, value: Value }
 
 // Divides a period into the fewest stretches that have one value each, in order.
 pub fn Schedule.stretches(self, period: Period) -> List<Stretch<Value>> {
+  claim covers_exactly(result, period.start.number, period.end.number)
+  claim every stretch in result { @agrees_with(stretch) }
+  claim every i in 1..result.size { result[i - 1].value != result[i].value }
+
   var stretches = List<Stretch<Value>>()
   var start = period.start.number, plan = DayPlan(@rules, day_of(start))
   while start < period.end.number {
+    invariant period.start.number <= start <= period.end.number and plan.follows(@rules)
+    invariant covers_exactly(stretches, period.start.number, start)
+    invariant every stretch in stretches { @agrees_with(stretch) }
+    invariant every i in 1..stretches.size { stretches[i - 1].value != stretches[i].value }
+    invariant if stretches.last() is some(last) and start < period.end.number {
+      last.value != @value_at(start)
+    }
+
     value = @value_by_plan(edit plan, start)
     end = @stretch_end(edit plan, start, period.end.number)
     stretches.push(Stretch {
@@ -109,6 +132,25 @@ pub fn Schedule.stretches(self, period: Period) -> List<Stretch<Value>> {
   stretches
 }
 
+// No stretch is empty, and they lead from `start` to `end` with no gap or overlap.
+pub spec fn covers_exactly<Value: Owned>(
+  stretches: [Stretch<Value>],
+  start: Int,
+  end: Int,
+) -> Bool {
+  if stretches.size == 0 { return start == end }
+  stretches[0].period.start.number == start
+    and stretches[stretches.size - 1].period.end.number == end
+    and (every stretch in stretches { stretch.period.start.number < stretch.period.end.number })
+    and every i in 1..stretches.size { stretches[i - 1].period.end == stretches[i].period.start }
+}
+
+pub spec fn Schedule.agrees_with(self, stretch: Stretch<Value>) -> Bool {
+  every minute in stretch.period.start.number..stretch.period.end.number {
+    @value_at(minute) == stretch.value
+  }
+}
+
 pub data Total<Value: Owned> { value: Value, minutes: Int }
 
 // Counts a period's minutes under each value that occurs in it, in order of first appearance.
@@ -117,6 +159,8 @@ pub fn Schedule.totals(self, period: Period) -> List<Total<Value>> {
   var totals = List<Total<Value>>()
   var start = period.start.number, plan = DayPlan(@rules, day_of(start))
   while start < period.end.number {
+    invariant plan.follows(@rules)
+
     value = @value_by_plan(edit plan, start)
     end = @stretch_end(edit plan, start, period.end.number)
     add_minutes(edit totals, value, end - start)
@@ -141,14 +185,20 @@ fn add_minutes<Value: Owned + Equal>(
 fn Schedule.stretch_end(self, edit plan: DayPlan, start: MinuteNumber, limit: Int) -> Int {
   proved require start < limit <= last_minute + 1 and plan.follows(@rules)
   claim start < result <= limit and plan.follows(@rules)
+  claim every minute in start..result { @value_at(minute) == @value_at(start) }
+  claim result == limit or @value_at(result) != @value_at(start)
 
   value = @value_by_plan(edit plan, start)
   var edge = plan.next_edge(start)
+  proof value_is_steady(self, plan, start, edge)
   while edge < limit {
     invariant start < edge and plan.follows(@rules)
+    invariant every minute in start..edge { @value_at(minute) == value }
 
     if @value_by_plan(edit plan, edge) != value { return edge }
+    spec passed = edge
     edge = plan.next_edge(edge)
+    proof value_is_steady(self, plan, passed, edge)
   }
 
   limit
@@ -162,4 +212,22 @@ fn Schedule.value_by_plan(self, edit plan: DayPlan, minute: MinuteNumber) -> Val
 
   if plan.day != day_of(minute) { plan = DayPlan(@rules, day_of(minute)) }
   if plan.winner(@rules, minute) is some(index) { @rules[index].value } else { @default }
+}
+
+proof fn value_is_steady<Value: Owned + Copy + Equal>(
+  schedule: Schedule<Value>,
+  plan: DayPlan,
+  start: Int,
+  end: Int,
+) {
+  require plan.follows(schedule.rules), every minute in start..end { plan.is_steady(start, minute) }
+  claim every minute in start..end {
+    identical(schedule.value_at(minute), schedule.value_at(start))
+  }
+
+  prove every minute in start..end {
+    winner_at(schedule.rules, minute) == winner_at(schedule.rules, start)
+  } by {
+    ranking.steady_minutes_share_a_winner(plan, schedule.rules, start, minute)
+  }
 }

@@ -208,9 +208,7 @@ pub fn DayPlan.winner<Value: Owned>(self, rules: [Rule<Value>], minute: Int) -> 
 pub fn DayPlan.next_edge(self, minute: Int) -> Int {
   proved require @has_minute(minute)
   claim minute < result <= (@day + 1) * 1440
-  claim every piece in @pieces {
-    not (minute < piece.start < result) and not (minute < piece.end < result)
-  }
+  claim every later in minute..result { @is_steady(minute, later) }
 
   var edge = (@day + 1) * minutes_per_day
   for piece in @pieces {
@@ -219,4 +217,27 @@ pub fn DayPlan.next_edge(self, minute: Int) -> Int {
   }
 
   edge
+}
+
+// Two minutes of the plan's day are inside the same pieces.
+pub spec fn DayPlan.is_steady(self, a: Int, b: Int) -> Bool {
+  @has_minute(a) and @has_minute(b) and every piece in @pieces {
+    (piece.start <= a < piece.end) == (piece.start <= b < piece.end)
+  }
+}
+
+pub proof fn steady_minutes_share_a_winner<Value: Owned>(
+  plan: DayPlan,
+  rules: [Rule<Value>],
+  a: Int,
+  b: Int,
+) {
+  require plan.follows(rules) and plan.is_steady(a, b)
+  claim winner_at(rules, a) == winner_at(rules, b)
+
+  prove every index in 0..rules.size {
+    holds(plan.pieces, index, a) == holds(plan.pieces, index, b)
+  }
+
+  prove every index in 0..rules.size { covers(rules, index, a) == covers(rules, index, b) }
 }
