@@ -155,30 +155,51 @@ pub data Total<Value: Owned> { value: Value, minutes: Int }
 
 // Counts a period's minutes under each value that occurs in it, in order of first appearance.
 pub fn Schedule.totals(self, period: Period) -> List<Total<Value>> {
+  claim @is_tally(result, period.start.number, period.end.number)
+  claim result.sum(total => total.minutes) == period.end.number - period.start.number
+
   // This doesn't call `stretches`, whose list would grow with the period.
   var totals = List<Total<Value>>()
   var start = period.start.number, plan = DayPlan(@rules, day_of(start))
   while start < period.end.number {
-    invariant plan.follows(@rules)
+    invariant period.start.number <= start <= period.end.number and plan.follows(@rules)
+    invariant @is_tally(totals, period.start.number, start)
+    invariant totals.sum(total => total.minutes) == start - period.start.number
 
     value = @value_by_plan(edit plan, start)
     end = @stretch_end(edit plan, start, period.end.number)
-    add_minutes(edit totals, value, end - start)
+    prove every other: Value {
+      @minutes_under(other, period.start.number, end)
+        == @minutes_under(other, period.start.number, start)
+          + if other == value { end - start } else { 0 }
+    }
+
+    match totals.find_where(total => total.value == value) {
+      some(index) => totals[index].minutes += end - start
+      none => totals.push(Total { value, minutes: end - start })
+    }
+
     start = end
   }
 
   totals
 }
 
-fn add_minutes<Value: Owned + Equal>(
-  edit totals: List<Total<Value>>,
-  take value: Value,
-  minutes: Int,
-) {
-  match totals.find_where(total => total.value == value) {
-    some(index) => totals[index].minutes += minutes
-    none => totals.push(Total { value, minutes })
-  }
+pub spec fn Schedule.minutes_under(self, value: Value, start: Int, end: Int) -> Int {
+  range_list(start, end).count(minute => @value_at(minute) == value)
+}
+
+// Each value that occurs from `start` to `end` is listed once, with its count, and no other is.
+pub spec fn Schedule.is_tally(self, totals: [Total<Value>], start: Int, end: Int) -> Bool {
+  (every total in totals {
+    0 < total.minutes and total.minutes == @minutes_under(total.value, start, end)
+  })
+    and (every j in 0..totals.size {
+      every i in 0..j { totals[i].value != totals[j].value }
+    })
+    and every value: Value {
+      @minutes_under(value, start, end) == 0 or any total in totals { total.value == value }
+    }
 }
 
 // Returns the first minute after `start` that has another value, or else `limit`.
