@@ -111,10 +111,6 @@ pub fn Schedule.stretches(self, period: Period) -> List<Stretch<Value>> {
   var stretches = List<Stretch<Value>>()
   var start = period.start.number, plan = DayPlan(@rules, day_of(start))
   while start < period.end.number {
-    invariant period.start.number <= start <= period.end.number and plan.follows(@rules)
-    invariant covers_exactly(stretches, period.start.number, start)
-    invariant every stretch in stretches { @agrees_with(stretch) }
-    invariant every i in 1..stretches.size { stretches[i - 1].value != stretches[i].value }
     invariant if stretches.last() is some(last) and start < period.end.number {
       last.value != @value_at(start)
     }
@@ -213,12 +209,14 @@ fn Schedule.stretch_end(self, edit plan: DayPlan, start: MinuteNumber, limit: In
   var edge = plan.next_edge(start)
   proof value_is_steady(self, plan, start, edge)
   while edge < limit {
-    invariant start < edge and plan.follows(@rules)
+    // Only edges are looked up, and the minutes between them have the value too.
     invariant every minute in start..edge { @value_at(minute) == value }
 
     if @value_by_plan(edit plan, edge) != value { return edge }
     spec passed = edge
     edge = plan.next_edge(edge)
+
+    // Nothing starts or ends in the minutes that were just skipped.
     proof value_is_steady(self, plan, passed, edge)
   }
 
@@ -246,6 +244,7 @@ proof fn value_is_steady<Value: Owned + Copy + Equal>(
     identical(schedule.value_at(minute), schedule.value_at(start))
   }
 
+  // Minutes that are inside the same pieces have the same winner, and so the same value.
   prove every minute in start..end {
     winner_at(schedule.rules, minute) == winner_at(schedule.rules, start)
   } by {

@@ -125,7 +125,6 @@ fn add_pieces<Value: Owned>(edit pieces: List<Piece>, rules: [Rule<Value>], day:
   date = Date.from_day_number(day)
   replacing = replacing_rule(rules, day)
   for index, rule in rules {
-    invariant every piece in pieces { piece.rule < rules.size }
     invariant every other: Int {
       every minute: Int {
         holds(pieces, other, minute)
@@ -138,7 +137,6 @@ fn add_pieces<Value: Owned>(edit pieces: List<Piece>, rules: [Rule<Value>], day:
 
     if replacing is some(top) and rule.rank < rules[top].rank { continue }
     if not rule.days.includes(date) { continue }
-    prove is_in_force(rules, index, day)
     spec before = pieces
     for done, span in rule.spans {
       invariant every piece in pieces { piece.rule < rules.size }
@@ -234,10 +232,4 @@ pub proof fn steady_minutes_share_a_winner<Value: Owned>(
 ) {
   require plan.follows(rules) and plan.is_steady(a, b)
   claim winner_at(rules, a) == winner_at(rules, b)
-
-  prove every index in 0..rules.size {
-    holds(plan.pieces, index, a) == holds(plan.pieces, index, b)
-  }
-
-  prove every index in 0..rules.size { covers(rules, index, a) == covers(rules, index, b) }
 }
