@@ -6,8 +6,9 @@ pub module
 must only panic explicitly
 
 import ./clock_times { day_of, last_minute }
+import ./day_plan { DayPlan }
 import ./days
-import ./ranking { DayPlan, replaces, replacing_rule, winner_at }
+import ./ranking { replaces, replacing_rule, winner_at }
 
 pub type LocalMinute = clock_times.LocalMinute
 pub type MinuteNumber = clock_times.MinuteNumber
@@ -248,6 +249,6 @@ proof fn value_is_steady<Value: Owned + Copy + Equal>(
   prove every minute in start..end {
     winner_at(schedule.rules, minute) == winner_at(schedule.rules, start)
   } by {
-    ranking.steady_minutes_share_a_winner(plan, schedule.rules, start, minute)
+    day_plan.steady_minutes_share_a_winner(plan, schedule.rules, start, minute)
   }
 }

@@ -1,0 +1,143 @@
+// Lays out one day's spans, so that a walk through time can jump from one edge to the next.
+
+must only panic explicitly
+
+import time { Date, DayNumber }
+
+import ./clock_times { minutes_per_day }
+import ./ranking { Rule, covers, is_in_force, outranks, reaches, replacing_rule, winner_at }
+
+// One span of one rule on one day. Its ends are minute numbers.
+type Piece { rule: Size, start: Int, end: Int }
+
+// The spans that can reach one day, which are its own and those of the day before.
+pub type DayPlan { pub readonly day: DayNumber, pieces: List<Piece> }
+
+spec fn holds(pieces: [Piece], index: Int, minute: Int) -> Bool {
+  any piece in pieces { piece.rule == index and piece.start <= minute < piece.end }
+}
+
+pub spec fn DayPlan.has_minute(self, minute: Int) -> Bool { minute.floor_div(1440) == @day }
+
+// The plan's pieces cover just what the rules do, at each minute of its day.
+pub spec fn DayPlan.follows<Value: Owned>(self, rules: [Rule<Value>]) -> Bool {
+  (every piece in @pieces { piece.rule < rules.size })
+    and every minute in @day * 1440..(@day + 1) * 1440 {
+      every index in 0..rules.size {
+        holds(@pieces, index, minute) == covers(rules, index, minute)
+      }
+    }
+}
+
+pub fn DayPlan.new<Value: Owned>(rules: [Rule<Value>], day: DayNumber) -> DayPlan {
+  claim result.day == day and result.follows(rules)
+
+  var pieces = List<Piece>()
+  if DayNumber.of(day - 1) is some(day_before) { add_pieces(edit pieces, rules, day_before) }
+  add_pieces(edit pieces, rules, day)
+  DayPlan { day, pieces }
+}
+
+// Adds the spans that start on this day, apart from those that are replaced.
+fn add_pieces<Value: Owned>(edit pieces: List<Piece>, rules: [Rule<Value>], day: DayNumber) {
+  proved require every piece in pieces { piece.rule < rules.size }
+  claim every piece in pieces { piece.rule < rules.size }
+  claim every other: Int {
+    every minute: Int {
+      holds(pieces, other, minute)
+        == (holds(old pieces, other, minute)
+          or (is_in_force(rules, other, day) and reaches(rules[other], day, minute)))
+    }
+  }
+
+  date = Date.from_day_number(day)
+  replacing = replacing_rule(rules, day)
+  for index, rule in rules {
+    invariant every other: Int {
+      every minute: Int {
+        holds(pieces, other, minute)
+          == (holds(old pieces, other, minute)
+            or (other < index
+              and is_in_force(rules, other, day)
+              and reaches(rules[other], day, minute)))
+      }
+    }
+
+    if replacing is some(top) and rule.rank < rules[top].rank { continue }
+    if not rule.days.includes(date) { continue }
+    spec before = pieces
+    for done, span in rule.spans {
+      invariant every piece in pieces { piece.rule < rules.size }
+      invariant every other: Int {
+        every minute: Int {
+          holds(pieces, other, minute)
+            == (holds(before, other, minute)
+              or (other == index and any earlier in rule.spans[..done] {
+                earlier.start <= minute - day * 1440 < earlier.start + earlier.minutes
+              }))
+        }
+      }
+
+      start = day * minutes_per_day + span.start
+      pieces.push(Piece { rule: index, start, end: start + span.minutes })
+    }
+  }
+}
+
+// Returns the position of the rule that wins this minute of the plan's day, if any covers it.
+pub fn DayPlan.winner<Value: Owned>(self, rules: [Rule<Value>], minute: Int) -> Size? {
+  proved require @follows(rules) and @has_minute(minute)
+  claim result == winner_at(rules, minute)
+
+  var best: Size? = none
+  for done, piece in @pieces {
+    invariant if best is some(top) { top < rules.size and holds(@pieces, top, minute) }
+    invariant every seen in @pieces[..done] {
+      if seen.start <= minute < seen.end {
+        best is some(top) and (top == seen.rule or outranks(rules, top, seen.rule))
+      }
+    }
+
+    if minute < piece.start or piece.end <= minute { continue }
+    if best is some(other) and (rules[piece.rule].rank, piece.rule) < (rules[other].rank, other) {
+      continue
+    }
+
+    best = piece.rule
+  }
+
+  best
+}
+
+// Returns the first minute after this one at which a span starts or ends, or else the day's end.
+// The winner can't change before then.
+pub fn DayPlan.next_edge(self, minute: Int) -> Int {
+  proved require @has_minute(minute)
+  claim minute < result <= (@day + 1) * 1440
+  claim every later in minute..result { @is_steady(minute, later) }
+
+  var edge = (@day + 1) * minutes_per_day
+  for piece in @pieces {
+    if minute < piece.start { edge = min(edge, piece.start) }
+    if minute < piece.end { edge = min(edge, piece.end) }
+  }
+
+  edge
+}
+
+// Two minutes of the plan's day are inside the same pieces.
+pub spec fn DayPlan.is_steady(self, a: Int, b: Int) -> Bool {
+  @has_minute(a) and @has_minute(b) and every piece in @pieces {
+    (piece.start <= a < piece.end) == (piece.start <= b < piece.end)
+  }
+}
+
+pub proof fn steady_minutes_share_a_winner<Value: Owned>(
+  plan: DayPlan,
+  rules: [Rule<Value>],
+  a: Int,
+  b: Int,
+) {
+  require plan.follows(rules) and plan.is_steady(a, b)
+  claim winner_at(rules, a) == winner_at(rules, b)
+}
