@@ -15,7 +15,8 @@ pub type Effect = overlay | replace
 // wins, and then the rule that's later in the list.
 pub data Rule<Value: Owned> {
   name: Text,
-  rank: Int = 0,
+  // There's no default, since an exception that was left at the usual rank would replace nothing.
+  rank: Int,
   effect: Effect = :overlay,
   days: Days,
   spans: List<Span>,

@@ -9,12 +9,14 @@ fn opening_hours() -> Schedule<Service> {
     rules: [
       Rule {
         name: "daytime",
+        rank: 0,
         days: Days { weekdays: [:tuesday, :wednesday, :thursday, :friday, :saturday, :sunday] },
         spans: [Span.parse("08:00-18:00")],
         value: :cafe,
       },
       Rule {
         name: "late nights",
+        rank: 0,
         days: Days { weekdays: [:thursday, :friday, :saturday] },
         spans: [Span.parse("18:00-02:00")],
         value: :bar,

@@ -78,6 +78,7 @@ test "rank comes first, and then the later rule" {
 test "the calendar's first day has no night before it" {
   nights = Rule<Text> {
     name: "nights",
+    rank: 0,
     days: Days {},
     spans: [Span.parse("22:00-06:00")],
     value: "quiet",

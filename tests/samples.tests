@@ -5,6 +5,7 @@ import hours { DateRange, Days, Effect, Rule, Schedule, Span }
 pub fn bar() -> Schedule<Text> {
   weekend = Rule<Text> {
     name: "weekend",
+    rank: 0,
     days: Days { weekdays: [:friday, :saturday] },
     spans: [Span.parse("20:00-02:00")],
     value: "open",

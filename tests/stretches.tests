@@ -32,6 +32,7 @@ test "with no rules, a period is one stretch" {
 test "a value that isn't equal to itself doesn't stall the walk" {
   heating = Rule<F64> {
     name: "day",
+    rank: 0,
     days: Days {},
     spans: [Span.parse("06:00-22:00")],
     value: 20.5,
