@@ -51,6 +51,7 @@ pub fn Schedule.at(self, minute: LocalMinute) -> Lookup<Value> {
   spec winner = winner_at(@rules, minute.number)
   spec today = minute.number.floor_div(1440)
 
+  claim terminates
   claim identical(result.value, @value_at(minute.number))
   claim result.is_default == (winner is none)
   claim if winner is some(index) { result.rule is some(rule) and identical(rule, @rules[index]) }
@@ -84,6 +85,7 @@ pub fn Schedule.next_change(self, after: LocalMinute, horizon: Duration) -> Chan
   spec start = after.number
   spec reach = min(start + horizon.micros().floor_div(60_000_000), last_minute)
 
+  claim terminates
   claim match result {
     some(change) => start < change.at.number <= reach
       and change.value == @value_at(change.at.number)
@@ -105,6 +107,7 @@ pub data Stretch<Value: Owned> { period: Period, value: Value }
 
 // Divides a period into the fewest stretches that have one value each, in order.
 pub fn Schedule.stretches(self, period: Period) -> List<Stretch<Value>> {
+  claim terminates
   claim covers_exactly(result, period.start.number, period.end.number)
   claim every stretch in result { @agrees_with(stretch) }
   claim every i in 1..result.size { result[i - 1].value != result[i].value }
@@ -112,6 +115,7 @@ pub fn Schedule.stretches(self, period: Period) -> List<Stretch<Value>> {
   var stretches = List<Stretch<Value>>()
   var start = period.start.number, plan = DayPlan(@rules, day_of(start))
   while start < period.end.number {
+    decreases period.end.number - start
     invariant if stretches.last() is some(last) and start < period.end.number {
       last.value != @value_at(start)
     }
@@ -152,6 +156,7 @@ pub data Total<Value: Owned> { value: Value, minutes: Int }
 
 // Counts a period's minutes under each value that occurs in it, in order of first appearance.
 pub fn Schedule.totals(self, period: Period) -> List<Total<Value>> {
+  claim terminates
   claim @is_tally(result, period.start.number, period.end.number)
   claim result.sum(total => total.minutes) == period.end.number - period.start.number
 
@@ -159,6 +164,7 @@ pub fn Schedule.totals(self, period: Period) -> List<Total<Value>> {
   var totals = List<Total<Value>>()
   var start = period.start.number, plan = DayPlan(@rules, day_of(start))
   while start < period.end.number {
+    decreases period.end.number - start
     invariant period.start.number <= start <= period.end.number and plan.follows(@rules)
     invariant @is_tally(totals, period.start.number, start)
     invariant totals.sum(total => total.minutes) == start - period.start.number
@@ -210,6 +216,8 @@ fn Schedule.stretch_end(self, edit plan: DayPlan, start: MinuteNumber, limit: In
   var edge = plan.next_edge(start)
   proof value_is_steady(self, plan, start, edge)
   while edge < limit {
+    decreases limit - edge
+
     // Only edges are looked up, and the minutes between them have the value too.
     invariant every minute in start..edge { @value_at(minute) == value }
 

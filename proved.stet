@@ -16,6 +16,18 @@ pub proof fn stretches_agree_with_lookups(
   }
 }
 
+// A generic function is proved for the types that it's called with, so these call all four.
+pub fn use_with_ints(schedule: Schedule<Int>, period: Period) { use_every_call(schedule, period) }
+
+pub fn use_with_texts(schedule: Schedule<Text>, period: Period) { use_every_call(schedule, period) }
+
+fn use_every_call<Value: Owned + Copy + Equal>(schedule: Schedule<Value>, period: Period) {
+  _ = schedule.at(period.start)
+  _ = schedule.next_change(period.start, 24h)
+  _ = schedule.stretches(period)
+  _ = schedule.totals(period)
+}
+
 // The laws below are about the harm that adding one exception must never do.
 spec fn adds(before: Schedule<Int>, exception: Rule<Int>, after: Schedule<Int>) -> Bool {
   after.default == before.default and after.rules == before.rules + [exception]
