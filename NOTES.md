@@ -21,3 +21,18 @@
 5. The next change is the first minute with another value, and none within the horizon is missed.
 6. Every minute of a period is counted once in the totals, under the value that it has.
 7. A rule applies on the days that I named, and on no others.
+
+## Other rules
+- A span lasts from one minute to 24 hours. An end that isn't after its start is on the next day, so
+  06:00-06:00 is 24 hours. Something longer, such as a whole weekend, takes a span on each day.
+- A month that lacks a chosen day, such as a 31st or a fifth Friday, is skipped.
+- A season whose last day comes before its first runs over the new year. In a year with no
+  February 29, one that ends on it ends on the 28th, and one that starts on it starts on March 1.
+- A period or a range of dates that runs backward is refused. An empty period has no stretches and
+  no totals.
+- Seconds are dropped from a time and from a horizon. A horizon of less than a minute, or a negative
+  one, finds no change.
+- Times run from 0000-01-01 00:00 to 9999-12-31 23:59, which is also the latest end of a period. The
+  search for a change stops there.
+- Values are compared with `==`, so a float's NaN counts as a new value at each midnight and each
+  edge of a span. For "no value", use an optional or a variant.
