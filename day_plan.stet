@@ -67,7 +67,6 @@ fn add_pieces<Value: Owned>(edit pieces: List<Piece>, rules: [Rule<Value>], day:
     if not rule.days.includes(date) { continue }
     spec before = pieces
     for done, span in rule.spans {
-      invariant every piece in pieces { piece.rule < rules.size }
       invariant every other: Int {
         every minute: Int {
           holds(pieces, other, minute)

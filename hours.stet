@@ -257,6 +257,7 @@ proof fn value_is_steady<Value: Owned + Copy + Equal>(
   prove every minute in start..end {
     winner_at(schedule.rules, minute) == winner_at(schedule.rules, start)
   } by {
+    // No span starts or ends between the two, so the same rules cover both.
     day_plan.steady_minutes_share_a_winner(plan, schedule.rules, start, minute)
   }
 }
