@@ -16,6 +16,38 @@ test "weekdays" {
   expect matches(weekend, "1969-12-26", "1970-01-03") == "1969-12-27 1969-12-28 1970-01-03"
 }
 
+test "each weekday's name is its own day of a known week" {
+  (weekday, date) = each(
+    (Weekday.monday, "2027-01-04"),
+    (Weekday.tuesday, "2027-01-05"),
+    (Weekday.wednesday, "2027-01-06"),
+    (Weekday.thursday, "2027-01-07"),
+    (Weekday.friday, "2027-01-08"),
+    (Weekday.saturday, "2027-01-09"),
+    (Weekday.sunday, "2027-01-10"),
+  )
+
+  expect matches(Days { weekdays: [weekday] }, "2027-01-04", "2027-01-10") == date
+}
+
+test "every season of a list counts, in any order, and they may overlap" {
+  days = Days {
+    seasons: [
+      Season.parse("08-31", "09-01"),
+      Season.parse("12-31", "01-01"),
+      Season.parse("09-01", "09-02"),
+    ],
+  }
+
+  expect matches(days, "2027-01-01", "2027-12-31")
+    == "2027-01-01 2027-08-31 2027-09-01 2027-09-02 2027-12-31"
+}
+
+test "every monthly day of a list counts, in any order" {
+  days = Days { monthly: [:last_day, :nth(2, :tuesday), :day(15), :last(:wednesday)] }
+  expect matches(days, "2027-01-01", "2027-01-31") == "2027-01-12 2027-01-15 2027-01-27 2027-01-31"
+}
+
 test "the last Friday is the fourth or the fifth" {
   days = Days { monthly: [:last(:friday)] }
   expect matches(days, "2027-01-01", "2027-04-30") == "2027-01-29 2027-02-26 2027-03-26 2027-04-30"
