@@ -39,6 +39,8 @@ pub data Days {
 }
 
 pub fn Days.includes(self, date: Date) -> Bool {
+  claim result == @names(date)
+
   (if @dates is some(ranges) { ranges.any(range => range.includes(date)) } else { true })
     and (if @seasons is some(seasons) {
       seasons.any(season => season.includes(date))
@@ -49,9 +51,15 @@ pub fn Days.includes(self, date: Date) -> Bool {
     and (if @monthly is some(days) { days.any(day => day.includes(date)) } else { true })
 }
 
-fn Weekday.includes(self, date: Date) -> Bool { Int(self) + 1 == date.weekday() }
+fn Weekday.includes(self, date: Date) -> Bool {
+  claim result == @names(date)
+
+  Int(self) + 1 == date.weekday()
+}
 
 fn MonthlyDay.includes(self, date: Date) -> Bool {
+  claim result == @names(date)
+
   days_left = time.days_in_month(date.year, date.month) - date.day
   match self {
     :day(day) => date.day == day
@@ -67,6 +75,8 @@ pub fn Season.parse(first: Str, last: Str) -> Season fails InvalidInput {
 }
 
 fn Season.includes(self, date: Date) -> Bool {
+  claim result == @names(date)
+
   first = (@first.month, @first.day)
   last = (@last.month, @last.day)
   day = (date.month, date.day)
@@ -86,7 +96,11 @@ pub fn DateRange.parse(first: Str, last: Str) -> DateRange fails InvalidInput {
   DateRange { first: first_date, last: last_date }
 }
 
-fn DateRange.includes(self, date: Date) -> Bool { @first <= date and date <= @last }
+fn DateRange.includes(self, date: Date) -> Bool {
+  claim result == @names(date)
+
+  @first <= date and date <= @last
+}
 
 fn parse_date(text: Str) -> Date {
   Date.parse(text) else fail InvalidInput { given: text, expected: "a date such as 2027-12-24" }
@@ -96,4 +110,57 @@ fn parse_month_day(text: Str) -> MonthDay {
   date = Date.parse("{leap_year}-{text}")
     else fail InvalidInput { given: text, expected: "a month and day such as 08-31" }
   MonthDay { month: date.month, day: date.day }
+}
+
+// The spec functions below say which dates each choice names, and are never compiled. They call
+// none of the code above and reckon in other ways, so that one slip can't change both.
+
+pub spec fn Days.names(self, date: Date) -> Bool {
+  if @weekdays is some(weekdays) and not any day in weekdays { day.names(date) } { return false }
+  if @monthly is some(days) and not any day in days { day.names(date) } { return false }
+  if @seasons is some(seasons) and not any season in seasons { season.names(date) } { return false }
+  if @dates is some(ranges) and not any range in ranges { range.names(date) } { return false }
+  true
+}
+
+// Day 0 is January 1, 1970, which was a Thursday.
+pub spec fn Weekday.names(self, date: Date) -> Bool {
+  time.epoch_day(date).floor_mod(7) == match self {
+    :thursday => 0
+    :friday => 1
+    :saturday => 2
+    :sunday => 3
+    :monday => 4
+    :tuesday => 5
+    :wednesday => 6
+  }
+}
+
+pub spec fn MonthlyDay.names(self, date: Date) -> Bool {
+  match self {
+    :day(day) => date.day == day
+    :last_day => not stays_in_month(date, 1)
+    :nth(occurrence, weekday) => weekday.names(date)
+      and stays_in_month(date, -7 * (occurrence - 1))
+      and not stays_in_month(date, -7 * occurrence)
+    :last(weekday) => weekday.names(date) and not stays_in_month(date, 7)
+  }
+}
+
+spec fn stays_in_month(date: Date, days_later: Int) -> Bool {
+  1 <= date.day + days_later <= time.month_length(date.year, date.month)
+}
+
+// Going forward from the season's first day, the date comes no later than its last.
+pub spec fn Season.names(self, date: Date) -> Bool {
+  @first.steps_to(date.month, date.day) <= @first.steps_to(@last.month, @last.day)
+}
+
+// Counts forward around a dial that has 12 months of 31 days, and so has a place for every date.
+spec fn MonthDay.steps_to(self, month: Int, day: Int) -> Int {
+  ((month - @month) * 31 + day - @day).floor_mod(12 * 31)
+}
+
+pub spec fn DateRange.names(self, date: Date) -> Bool {
+  time.epoch_day(@first) <= time.epoch_day(date) <= time.epoch_day(@last)
 }

@@ -47,7 +47,7 @@ pub fn replacing_rule<Value: Owned>(rules: [Rule<Value>], day: DayNumber) -> Siz
 // by its position, a day by its DayNumber and a minute by its MinuteNumber.
 
 pub spec fn is_for<Value: Owned>(rule: Rule<Value>, day: Int) -> Bool {
-  DayNumber.of(day) is some(number) and rule.days.includes(Date.from_day_number(number))
+  DayNumber.of(day) is not none and rule.days.names(time.date_of_epoch_day(day))
 }
 
 pub spec fn replaces<Value: Owned>(rule: Rule<Value>, day: Int) -> Bool {
