@@ -1,0 +1,94 @@
+// A slow model, which paints each rule onto a row of cells, and the ways to compare the package
+// with it. It's told which days a rule is for, and never looks at the rule's `Days`.
+import hours { LocalMinute, Period, Schedule }
+
+data Cell { value: Int, rule: Size?, is_default: Bool }
+
+// `first` is a midnight. Every span has to start and end at the edge of a cell.
+pub type Painting {
+  schedule: Schedule<Int>,
+  first: LocalMinute,
+  cell_minutes: Int,
+  cells: List<Cell>,
+}
+
+// Paints from the lowest rule up. A rule that replaces a day first wipes what lower ranks began on
+// it. `is_for` takes a rule's position and a day's, and the rules need different names.
+pub fn paint(
+  take schedule: Schedule<Int>,
+  first: LocalMinute,
+  day_count: Int,
+  cell_minutes: Int,
+  is_for: fn(Int, Int) -> Bool,
+) -> Painting {
+  rules = schedule.rules
+  per_day = 1440 / cell_minutes
+  order = List.filled_by(rules.size, index => index).sorted_by(index => rules[index].rank)
+  blank = Cell { value: schedule.default, rule: none, is_default: true }
+  var cells = List.filled(day_count * per_day, blank)
+  var strokes = List<(Int, Int)>()
+  for index in order {
+    rule = rules[index]
+    for day in 0..day_count {
+      if not is_for(index, day) { continue }
+      if rule.effect is :replace {
+        strokes.retain(((other, began)) => began != day or rules[other].rank == rule.rank)
+        for edit cell in cells[day * per_day..(day + 1) * per_day] { cell.rule = index }
+      }
+
+      strokes.push((index, day))
+    }
+  }
+
+  for (index, day) in strokes {
+    for span in rules[index].spans {
+      start = day * per_day + span.start / cell_minutes
+      for edit cell in cells[start..min(start + span.minutes / cell_minutes, cells.size)] {
+        cell = Cell { value: rules[index].value, rule: index, is_default: false }
+      }
+    }
+  }
+
+  Painting { schedule, first, cell_minutes, cells }
+}
+
+fn Painting.start_of(self, cell: Int) -> LocalMinute {
+  LocalMinute { number: @first.number + cell * @cell_minutes }
+}
+
+pub fn Painting.compare_lookups(self, start: Int, end: Int) {
+  for offset in start..end {
+    cell = @cells[offset]
+    found = @schedule.at(@start_of(offset))
+    expect found.value == cell.value and found.is_default == cell.is_default
+    expect found.rule?.name == cell.rule.map(index => @schedule.rules[index].name)
+  }
+}
+
+pub fn Painting.compare_stretches(self, start: Int, end: Int) {
+  var expected = List<(Period, Int)>(), offset = start
+  for run in @cells[start..end].chunks_by(cell => cell.value) {
+    expected.push((Period(@start_of(offset), @start_of(offset + run.size)), run[0].value))
+    offset += run.size
+  }
+
+  stretches = @schedule.stretches(Period(@start_of(start), @start_of(end)))
+  expect stretches.map(stretch => (stretch.period, stretch.value)) == expected
+}
+
+pub fn Painting.compare_next_change(self, after: Int, last: Int) {
+  cells = @cells[after..=last]
+  expected = cells
+    .find_where(cell => cell.value != cells[0].value)
+    .map(wait => (@start_of(after + wait), cells[wait].value))
+  found = @schedule.next_change(@start_of(after), (last - after) * @cell_minutes * 1m)
+  expect found.map(change => (change.at, change.value)) == expected
+}
+
+pub fn Painting.compare_totals(self, start: Int, end: Int) {
+  var counts = Map<Int, Int>()
+  for cell in @cells[start..end] { counts.increment(cell.value) }
+  totals = @schedule.totals(Period(@start_of(start), @start_of(end)))
+  expect totals.map(total => (total.value, total.minutes))
+    == counts.map((value, cells) => (value, cells * @cell_minutes))
+}
