@@ -1,0 +1,67 @@
+// A wall calendar for the slow model. It's made by counting days, and uses none of the package's or
+// the standard library's reckoning of weekdays, months or seasons.
+import hours { Days, MonthlyDay, Season, Weekday }
+import time { Date }
+
+// `names` has each way to name this day of its month.
+pub data CalendarDay { date: Date, weekday: Weekday, names: List<MonthlyDay> }
+
+// January 1 of the year 0 was a Saturday, like that of 2000.
+const week: List<Weekday> = [:saturday, :sunday, :monday, :tuesday, :wednesday, :thursday, :friday]
+
+fn month_lengths(year: Int) -> [Int; 12] {
+  is_leap = year % 400 == 0 or (year % 4 == 0 and year % 100 != 0)
+  [31, if is_leap { 29 } else { 28 }, 31, 30, 31, 30, 31, 31, 30, 31, 30, 31]
+}
+
+pub fn days_of_year(year: time.Year) -> List<CalendarDay> {
+  // 400 years are a whole number of weeks.
+  var passed = 0
+  for earlier in 0..year % 400 { passed += month_lengths(earlier).sum() }
+
+  var days = List<CalendarDay>()
+  for index, length in month_lengths(year) {
+    weekdays = List.filled_by(length, at => week[(passed + at) % 7])
+    for at, weekday in weekdays {
+      occurrence = weekdays[..=at].count(other => other == weekday)
+      var names: List<MonthlyDay> = [:day(at + 1), :nth(occurrence, weekday)]
+      if not weekdays[at + 1..].has(weekday) { names.push(:last(weekday)) }
+      if at + 1 == length { names.push(:last_day) }
+      days.push(CalendarDay { date: Date { year, month: index + 1, day: at + 1 }, weekday, names })
+    }
+
+    passed += length
+  }
+
+  days
+}
+
+pub fn CalendarDay.is_among(self, days: Days) -> Bool {
+  hits = [
+    days.weekdays.map(weekdays => weekdays.count(weekday => weekday == @weekday)),
+    days.monthly.map(names => names.count(name => @names.has(name))),
+    days.seasons.map(seasons => seasons.count(season => @is_in(season))),
+    days.dates.map(ranges => ranges.count(range => range.first <= @date <= range.last)),
+  ]
+
+  not hits.has(0)
+}
+
+// A season over the new year is all but the gap between its last day and its first.
+fn CalendarDay.is_in(self, season: Season) -> Bool {
+  first = season.first.month * 100 + season.first.day
+  last = season.last.month * 100 + season.last.day
+  today = @date.month * 100 + @date.day
+  if last < first { not (last < today < first) } else { first <= today <= last }
+}
+
+test "the model's calendar has the days that a printed one does" {
+  days = days_of_year(2027)
+  expect days.size == 365 and days[5].weekday == :wednesday
+  expect days[364].names == [:day(31), :nth(5, :friday), :last(:friday), :last_day]
+  expect days_of_year(2000).size == 366 and days_of_year(2100).size == 365
+}
+
+test "any choice of days picks what the calendar shows" (days: Days, year: time.Year) {
+  for day in days_of_year(year) { expect days.includes(day.date) == day.is_among(days) }
+}
