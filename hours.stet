@@ -37,6 +37,10 @@ pub spec fn Schedule.value_at(self, minute: Int) -> Value {
   if winner_at(@rules, minute) is some(index) { @rules[index].value } else { @default }
 }
 
+// The claims' word for "the same value". It's just `==`, unless a value holds a float's NaN, which
+// isn't `==` even to itself.
+pub spec fn alike<Value: Owned + Equal>(a: Value, b: Value) -> Bool { a == b or identical(a, b) }
+
 pub data Lookup<Value: Owned> {
   value: Value,
   // The rule whose span won. If no span covers the minute, it's the highest rule that replaced the
@@ -88,10 +92,10 @@ pub fn Schedule.next_change(self, after: LocalMinute, horizon: Duration) -> Chan
   claim terminates
   claim match result {
     some(change) => start < change.at.number <= reach
-      and change.value == @value_at(change.at.number)
+      and identical(change.value, @value_at(change.at.number))
       and change.value != @value_at(start)
-      and every minute in start..change.at.number { @value_at(minute) == @value_at(start) }
-    none => every minute in start..=reach { @value_at(minute) == @value_at(start) }
+      and every minute in start..change.at.number { alike(@value_at(minute), @value_at(start)) }
+    none => every minute in start..=reach { alike(@value_at(minute), @value_at(start)) }
   }
 
   last = min(after.number + horizon / 1m, last_minute)
@@ -148,7 +152,7 @@ pub spec fn covers_exactly<Value: Owned>(
 
 pub spec fn Schedule.agrees_with(self, stretch: Stretch<Value>) -> Bool {
   every minute in stretch.period.start.number..stretch.period.end.number {
-    @value_at(minute) == stretch.value
+    alike(@value_at(minute), stretch.value)
   }
 }
 
@@ -174,7 +178,9 @@ pub fn Schedule.totals(self, period: Period) -> List<Total<Value>> {
     prove every other: Value {
       @minutes_under(other, period.start.number, end)
         == @minutes_under(other, period.start.number, start)
-          + if other == value { end - start } else { 0 }
+          + if alike(value, other) { end - start } else { 0 }
+    } by {
+      stretch_counts_under_its_value(self, other, period.start.number, start, end)
     }
 
     match totals.find_where(total => total.value == value) {
@@ -189,27 +195,36 @@ pub fn Schedule.totals(self, period: Period) -> List<Total<Value>> {
 }
 
 pub spec fn Schedule.minutes_under(self, value: Value, start: Int, end: Int) -> Int {
-  range_list(start, end).count(minute => @value_at(minute) == value)
+  range_list(start, end).count(minute => alike(@value_at(minute), value))
 }
 
-// Each value that occurs from `start` to `end` is listed once, with its count, and no other is.
+// Each value that occurs from `start` to `end` is listed once, with its count, and no other is. One
+// that holds a NaN may be listed several times, and then those totals add up to its count.
 pub spec fn Schedule.is_tally(self, totals: [Total<Value>], start: Int, end: Int) -> Bool {
   (every total in totals {
-    0 < total.minutes and total.minutes == @minutes_under(total.value, start, end)
+    0 < total.minutes
+      and (total.value != total.value or total.minutes == @minutes_under(total.value, start, end))
   })
     and (every j in 0..totals.size {
       every i in 0..j { totals[i].value != totals[j].value }
     })
     and every value: Value {
-      @minutes_under(value, start, end) == 0 or any total in totals { total.value == value }
+      @minutes_under(value, start, end) == 0 or any total in totals { alike(total.value, value) }
     }
+    and every value: Value {
+      minutes_listed(totals, value) == @minutes_under(value, start, end)
+    }
+}
+
+pub spec fn minutes_listed<Value: Owned + Equal>(totals: [Total<Value>], value: Value) -> Int {
+  totals.sum(total => if alike(total.value, value) { total.minutes } else { 0 })
 }
 
 // Returns the first minute after `start` that has another value, or else `limit`.
 fn Schedule.stretch_end(self, edit plan: DayPlan, start: MinuteNumber, limit: Int) -> Int {
   proved require start < limit <= last_minute + 1 and plan.follows(@rules)
   claim start < result <= limit and plan.follows(@rules)
-  claim every minute in start..result { @value_at(minute) == @value_at(start) }
+  claim every minute in start..result { alike(@value_at(minute), @value_at(start)) }
   claim result == limit or @value_at(result) != @value_at(start)
 
   value = @value_by_plan(edit plan, start)
@@ -219,7 +234,7 @@ fn Schedule.stretch_end(self, edit plan: DayPlan, start: MinuteNumber, limit: In
     decreases limit - edge
 
     // Only edges are looked up, and the minutes between them have the value too.
-    invariant every minute in start..edge { @value_at(minute) == value }
+    invariant every minute in start..edge { alike(@value_at(minute), value) }
 
     if @value_by_plan(edit plan, edge) != value { return edge }
     spec passed = edge
@@ -260,4 +275,32 @@ proof fn value_is_steady<Value: Owned + Copy + Equal>(
     // No span starts or ends between the two, so the same rules cover both.
     day_plan.steady_minutes_share_a_winner(plan, schedule.rules, start, minute)
   }
+}
+
+proof fn stretch_counts_under_its_value<Value: Owned + Copy + Equal>(
+  schedule: Schedule<Value>,
+  value: Value,
+  since: Int,
+  start: Int,
+  end: Int,
+) {
+  require since <= start <= end
+  require every minute in start..end { alike(schedule.value_at(minute), schedule.value_at(start)) }
+  decreases end - start
+  claim schedule.minutes_under(value, since, end)
+    == schedule.minutes_under(value, since, start)
+      + if alike(schedule.value_at(start), value) { end - start } else { 0 }
+
+  if start < end {
+    stretch_counts_under_its_value(schedule, value, since, start, end - 1)
+    alike_is_transitive(schedule.value_at(end - 1), schedule.value_at(start), value)
+    prove schedule.minutes_under(value, since, end)
+      == schedule.minutes_under(value, since, end - 1)
+        + if alike(schedule.value_at(end - 1), value) { 1 } else { 0 }
+  }
+}
+
+proof fn alike_is_transitive<Value: Owned + Equal>(a: Value, b: Value, c: Value) {
+  require alike(a, b)
+  claim alike(a, c) == alike(b, c)
 }

@@ -21,6 +21,20 @@ pub fn use_with_ints(schedule: Schedule<Int>, period: Period) { use_every_call(s
 
 pub fn use_with_texts(schedule: Schedule<Text>, period: Period) { use_every_call(schedule, period) }
 
+pub fn use_with_variants(schedule: Schedule<Service>, period: Period) {
+  use_every_call(schedule, period)
+}
+
+pub fn use_with_floats(schedule: Schedule<F64>, period: Period) { use_every_call(schedule, period) }
+
+pub fn use_with_records(schedule: Schedule<Setting>, period: Period) {
+  use_every_call(schedule, period)
+}
+
+pub type Service = closed | open | booked(guests: Int)
+
+pub data Setting { degrees: F64, humidity: F64?, runs_fan: Bool, label: Text }
+
 fn use_every_call<Value: Owned + Copy + Equal>(schedule: Schedule<Value>, period: Period) {
   _ = schedule.at(period.start)
   _ = schedule.next_change(period.start, 24h)

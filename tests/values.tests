@@ -1,0 +1,77 @@
+// Values of other types than Int and Text, and the places where a float's `==` is odd.
+import hours { Days, LocalMinute, Period, Rule, Schedule, Span }
+
+data Setting { degrees: F64, runs_fan: Bool }
+
+type Room = free | booked(guests: Int)
+
+// Gives each value to its span on every day.
+fn daily<Value: Owned + Copy + Equal>(default: Value, parts: [(Str, Value)]) -> Schedule<Value> {
+  var schedule = Schedule<Value> { default }
+  for (span, value) in parts {
+    schedule.rules.push(Rule {
+      name: span,
+      rank: 0,
+      days: Days {},
+      spans: [Span.parse(span)],
+      value,
+    })
+  }
+
+  schedule
+}
+
+fn two_days() -> Period { Period.parse("2027-01-08 00:00", "2027-01-10 00:00") }
+
+fn lengths<Value: Owned + Copy + Equal>(schedule: Schedule<Value>) -> List<Int> {
+  schedule.stretches(two_days()).map(stretch => stretch.period.minutes())
+}
+
+fn counts<Value: Owned + Copy + Equal>(schedule: Schedule<Value>) -> List<Int> {
+  schedule.totals(two_days()).map(total => total.minutes)
+}
+
+fn nan() -> F64 { 0.0 / 0.0 }
+
+test "a variant's cases differ by what they hold" {
+  schedule = daily<Room>(:free, [
+    ("09:00-10:00", :booked(2)),
+    ("10:00-11:00", :booked(2)),
+    ("11:00-12:00", :booked(3)),
+  ])
+  expect lengths(schedule) == [540, 120, 60, 1260, 120, 60, 720]
+  expect counts(schedule) == [2520, 240, 120]
+}
+
+test "a record changes when any of its fields does" {
+  still = Setting { degrees: 20.5, runs_fan: false }
+  airy = Setting { ..still, runs_fan: true }
+  schedule = daily(still, [("06:00-12:00", still), ("12:00-14:00", airy)])
+  change = try schedule.next_change(two_days().start, 24h)
+  expect change.at == LocalMinute.parse("2027-01-08 12:00") and change.value == airy
+  expect counts(schedule) == [2640, 240]
+}
+
+test "floats are compared exactly, and the two zeros are one value" {
+  expect counts(daily(0.3, [("06:00-07:00", 0.1 + 0.2)])) == [2760, 120]
+
+  zeros = daily(0.0, [("06:00-07:00", -0.0)])
+  expect lengths(zeros) == [2880] and counts(zeros) == [2880]
+  expect zeros.next_change(two_days().start, 48h) is none
+}
+
+test "a NaN is a new value at each midnight and each edge of a span" {
+  schedule = daily(nan(), [("06:00-22:00", 20.5), ("02:00-03:00", nan())])
+  expect lengths(schedule) == [120, 60, 180, 960, 120, 120, 60, 180, 960, 120]
+  expect counts(schedule) == [120, 60, 180, 1920, 120, 120, 60, 180, 120]
+
+  change = try schedule.next_change(LocalMinute.parse("2027-01-08 23:00"), 24h)
+  expect change.at == LocalMinute.parse("2027-01-09 00:00") and change.value.is_nan()
+}
+
+test "a NaN in one field doesn't hide a change in another" {
+  still = Setting { degrees: nan(), runs_fan: false }
+  schedule = daily(still, [("12:00-14:00", Setting { ..still, runs_fan: true })])
+  change = try schedule.next_change(two_days().start, 24h)
+  expect change.at == LocalMinute.parse("2027-01-08 12:00") and change.value.runs_fan
+}
