@@ -166,12 +166,18 @@ pub fn Schedule.totals(self, period: Period) -> List<Total<Value>> {
 
   // This doesn't call `stretches`, whose list would grow with the period.
   var totals = List<Total<Value>>()
+
+  // The positions of the totals that `==` can find. Those with a NaN are left out, since there can
+  // be more of them each day, and searching them would take time that's quadratic in the period.
+  var findable = List<Size>()
   var start = period.start.number, plan = DayPlan(@rules, day_of(start))
   while start < period.end.number {
     decreases period.end.number - start
     invariant period.start.number <= start <= period.end.number and plan.follows(@rules)
     invariant @is_tally(totals, period.start.number, start)
     invariant totals.sum(total => total.minutes) == start - period.start.number
+    invariant every index in findable { index < totals.size }
+    invariant every index, total in totals { total.value != total.value or findable.has(index) }
 
     value = @value_by_plan(edit plan, start)
     end = @stretch_end(edit plan, start, period.end.number)
@@ -183,9 +189,12 @@ pub fn Schedule.totals(self, period: Period) -> List<Total<Value>> {
       stretch_counts_under_its_value(self, other, period.start.number, start, end)
     }
 
-    match totals.find_where(total => total.value == value) {
+    match findable.first_where(index => totals[index].value == value) {
       some(index) => totals[index].minutes += end - start
-      none => totals.push(Total { value, minutes: end - start })
+      none => {
+        if value == value { findable.push(totals.size) }
+        totals.push(Total { value, minutes: end - start })
+      }
     }
 
     start = end
