@@ -8,7 +8,7 @@ must only panic explicitly
 import ./clock_times { day_of, last_minute }
 import ./day_plan { DayPlan }
 import ./days
-import ./ranking { replaces, replacing_rule, winner_at }
+import ./ranking { outranks, replaces, replacing_rule, winner_at }
 
 pub type LocalMinute = clock_times.LocalMinute
 pub type MinuteNumber = clock_times.MinuteNumber
@@ -68,6 +68,15 @@ pub fn Schedule.at(self, minute: LocalMinute) -> Lookup<Value> {
   claim every other in @rules {
     if winner is none and replaces(other, today) {
       result.rule is some(rule) and rule.rank >= other.rank
+    }
+  }
+
+  // Of two that have one rank, it's the later.
+  claim if winner is none and result.rule is some(rule) {
+    any best, listed in @rules {
+      identical(listed, rule) and every index, other in @rules {
+        if replaces(other, today) { not outranks(@rules, index, best) }
+      }
     }
   }
 
@@ -163,6 +172,7 @@ pub fn Schedule.totals(self, period: Period) -> List<Total<Value>> {
   claim terminates
   claim @is_tally(result, period.start.number, period.end.number)
   claim result.sum(total => total.minutes) == period.end.number - period.start.number
+  claim @is_in_order(result, period.start.number, period.end.number)
 
   // This doesn't call `stretches`, whose list would grow with the period.
   var totals = List<Total<Value>>()
@@ -176,6 +186,7 @@ pub fn Schedule.totals(self, period: Period) -> List<Total<Value>> {
     invariant period.start.number <= start <= period.end.number and plan.follows(@rules)
     invariant @is_tally(totals, period.start.number, start)
     invariant totals.sum(total => total.minutes) == start - period.start.number
+    invariant @is_in_order(totals, period.start.number, start)
     invariant every index in findable { index < totals.size }
     invariant every index, total in totals { total.value != total.value or findable.has(index) }
 
@@ -189,6 +200,7 @@ pub fn Schedule.totals(self, period: Period) -> List<Total<Value>> {
       stretch_counts_under_its_value(self, other, period.start.number, start, end)
     }
 
+    spec before = totals
     match findable.first_where(index => totals[index].value == value) {
       some(index) => totals[index].minutes += end - start
       none => {
@@ -197,6 +209,7 @@ pub fn Schedule.totals(self, period: Period) -> List<Total<Value>> {
       }
     }
 
+    proof order_is_kept(self, before, totals, period.start.number, start, end)
     start = end
   }
 
@@ -223,6 +236,23 @@ pub spec fn Schedule.is_tally(self, totals: [Total<Value>], start: Int, end: Int
     and every value: Value {
       minutes_listed(totals, value) == @minutes_under(value, start, end)
     }
+}
+
+// The totals have the values that occur, and once one has appeared, so has each that's listed
+// before it. This lets a NaN's total come later than it should.
+pub spec fn Schedule.is_in_order(self, totals: [Total<Value>], start: Int, end: Int) -> Bool {
+  opaque
+  (every total in totals { @occurs(total.value, start, end) }) and every minute in start..end {
+    (any total in totals { alike(@value_at(minute), total.value) }) and every j in 0..totals.size {
+      every i in 0..j {
+        @value_at(minute) != totals[j].value or @occurs(totals[i].value, start, minute)
+      }
+    }
+  }
+}
+
+pub spec fn Schedule.occurs(self, value: Value, start: Int, end: Int) -> Bool {
+  any minute in start..end { alike(@value_at(minute), value) }
 }
 
 pub spec fn minutes_listed<Value: Owned + Equal>(totals: [Total<Value>], value: Value) -> Int {
@@ -312,4 +342,44 @@ proof fn stretch_counts_under_its_value<Value: Owned + Copy + Equal>(
 proof fn alike_is_transitive<Value: Owned + Equal>(a: Value, b: Value, c: Value) {
   require alike(a, b)
   claim alike(a, c) == alike(b, c)
+}
+
+// Counting a stretch either leaves the listed values as they were, or puts a new one last.
+proof fn order_is_kept<Value: Owned + Copy + Equal>(
+  schedule: Schedule<Value>,
+  before: [Total<Value>],
+  after: [Total<Value>],
+  since: Int,
+  start: Int,
+  end: Int,
+) {
+  spec value = schedule.value_at(start)
+
+  require since <= start < end and schedule.is_in_order(before, since, start)
+  require every minute in start..end { alike(schedule.value_at(minute), value) }
+  require after.size
+    == before.size + if any total in before { total.value == value } { 0 } else { 1 }
+  require every i, total in after {
+    identical(total.value, if i < before.size { before[i].value } else { value })
+  }
+
+  claim schedule.is_in_order(after, since, end)
+
+  prove every i in 0..after.size { schedule.occurs(after[i].value, since, end) } by {
+    cases i < before.size
+  }
+
+  prove any total in after { alike(value, total.value) }
+  prove every minute in since..end {
+    any total in after { alike(schedule.value_at(minute), total.value) }
+  } by {
+    cases minute < start
+  }
+
+  prove every minute in start..end {
+    every i in 0..before.size { schedule.occurs(after[i].value, since, minute) }
+  }
+
+  prove after.size == before.size
+    or every minute in since..start { schedule.value_at(minute) != value }
 }
