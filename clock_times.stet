@@ -38,6 +38,12 @@ pub LocalMinute is Shown, FromText {
 
 // Returns the minute that this time falls in, so seconds are dropped.
 pub fn LocalMinute.of(date: time.Date, time_of_day: time.TimeOfDay) -> LocalMinute {
+  claim result.number == time.epoch_day(date) * 1440 + time_of_day.ms_since_midnight() / 60_000
+
+  // A lookup goes by the very date that was given.
+  claim time.date_of_epoch_day(result.number.floor_div(1440)) == date
+
+  proof time.epoch_day_round_trip(date)
   LocalMinute {
     number: date.day_number() * minutes_per_day + time_of_day.hour * 60 + time_of_day.minute,
   }
@@ -49,9 +55,17 @@ pub fn LocalMinute.parse(text: Str) -> LocalMinute fails InvalidInput {
     else fail InvalidInput { given: text, expected: "a local time such as 2027-01-08 23:30" }
 }
 
-pub fn LocalMinute.date(self) -> time.Date { time.Date.from_day_number(day_of(@number)) }
+pub fn LocalMinute.date(self) -> time.Date {
+  claim time.epoch_day(result) == @number.floor_div(1440)
+
+  proof time.date_round_trip_from_day(@number.floor_div(1440))
+  time.Date.from_day_number(day_of(@number))
+}
 
 pub fn LocalMinute.time_of_day(self) -> time.TimeOfDay {
+  claim result.hour * 60 + result.minute == @number.floor_mod(1440)
+  claim result.second == 0 and result.ms == 0
+
   time.TimeOfDay.from_ms_since_midnight(@number.floor_mod(minutes_per_day) * 60_000)
 }
 

@@ -41,6 +41,19 @@ test Span.parse {
   "00:00-24:00"  => Span.all_day()
 }
 
+test "a span lasts until the clock next shows its end" (start: MinuteOfDay, other: MinuteOfDay) {
+  end = each(other, start, (start + 1) % 1440, (start + 1439) % 1440)
+  var minutes = 1
+  while (start + minutes) % 1440 != end { minutes += 1 }
+  text = [start, end].map(at => "{at / 60}:{(at % 60).zero_pad(2)}").join("-")
+  expect Span.parse(text) == Span { start, minutes }
+}
+
+test "a span prints as it's usually written" {
+  text = each("09:00-17:30", "22:00-02:00", "22:00-24:00", "06:00-06:00", "00:00-24:00")
+  expect "{Span.parse(text)}" == text
+}
+
 test "what isn't a span is refused" {
   text =
     each("", "09:00", "9-17", "09:0-17:00", "09:60-17:00", "24:00-02:00", "09:00-24:01", ":00-1:00")

@@ -87,6 +87,12 @@ pub fn DateRange.day(date: Date) -> DateRange { DateRange { first: date, last: d
 
 // Reads two dates such as 2027-12-24 and 2027-12-26.
 pub fn DateRange.parse(first: Str, last: Str) -> DateRange fails InvalidInput {
+  claim succeeds
+    == (time.parsed_date(first) is some(a) and time.parsed_date(last) is some(b) and a <= b)
+  claim if succeeds {
+    time.date_text(result.first) == first and time.date_text(result.last) == last
+  }
+
   first_date = parse_date(first)
   last_date = parse_date(last)
   if last_date < first_date {

@@ -107,6 +107,11 @@ test "days that don't exist, and dates that run backward, are refused" {
   expect DateRange.parse("2027-02-02", "2027-02-01") fails InvalidInput { .. }
 }
 
+test "a season is read with each month before its day" (season: Season) {
+  ends = [season.first, season.last].map(end => "{end.month.zero_pad(2)}-{end.day.zero_pad(2)}")
+  expect Season.parse(ends[0], ends[1]) == season
+}
+
 test "monthly days are those found by listing the month" (month: time.YearMonth) {
   dates = month.first_day().through(month.last_day())
   expect dates.filter(date => MonthlyDay.last_day.includes(date)) == dates.last_items(1)
