@@ -1,22 +1,10 @@
 // Laws that compare several calls. This file is only here for its proofs, and users can't import
 // it.
 import ./clock_times { LocalMinute, Period }
-import ./hours { Schedule }
-import ./ranking { Rule, is_for, is_in_force, reaches, winner_at, covers }
+import ./hours { Schedule, alike }
+import ./ranking { Rule, covers, is_for, is_in_force, reaches, replaces, winner_at }
 
-pub proof fn stretches_agree_with_lookups(
-  schedule: Schedule<Int>,
-  period: Period,
-  minute: LocalMinute,
-) {
-  claim every stretch in schedule.stretches(period) {
-    if stretch.period.start.number <= minute.number < stretch.period.end.number {
-      schedule.at(minute).value == stretch.value
-    }
-  }
-}
-
-// A generic function is proved for the types that it's called with, so these call all four.
+// A generic function or law is proved for the types that it's used with, so these use them all.
 pub fn use_with_ints(schedule: Schedule<Int>, period: Period) { use_every_call(schedule, period) }
 
 pub fn use_with_texts(schedule: Schedule<Text>, period: Period) { use_every_call(schedule, period) }
@@ -40,70 +28,206 @@ fn use_every_call<Value: Owned + Copy + Equal>(schedule: Schedule<Value>, period
   _ = schedule.next_change(period.start, 24h)
   _ = schedule.stretches(period)
   _ = schedule.totals(period)
+
+  // This step and the next prove nothing here. They have each law proved for this type of value.
+  proof stretches_agree_with_lookups(schedule, period, period.start)
+  for rule in schedule.rules {
+    // A law is proved for all arguments, so any will do.
+    proof use_exception_laws(
+      Addition { before: schedule, exception: rule, position: 0, after: schedule },
+      period.start,
+    )
+  }
 }
 
-// The laws below are about the harm that adding one exception must never do.
-spec fn adds(before: Schedule<Int>, exception: Rule<Int>, after: Schedule<Int>) -> Bool {
-  after.default == before.default and after.rules == before.rules + [exception]
+proof fn use_exception_laws<Value: Owned + Copy + Equal>(
+  addition: Addition<Value>,
+  minute: LocalMinute,
+) {
+  // A new law needs a line here, or it's only proved for Int.
+  other_days_are_untouched(addition, minute)
+  overlay_stays_in_its_spans(addition, minute)
+  night_before_is_kept(addition, minute)
+  closure_hides_everything(addition, minute)
+  highest_rule_applies(addition, minute)
+}
+
+pub proof fn stretches_agree_with_lookups<Value: Owned + Copy + Equal>(
+  schedule: Schedule<Value>,
+  period: Period,
+  minute: LocalMinute,
+) {
+  claim every stretch in schedule.stretches(period) {
+    if stretch.period.start.number <= minute.number < stretch.period.end.number {
+      alike(schedule.at(minute).value, stretch.value)
+    }
+  }
+}
+
+// The laws below are about the harm that adding one exception must never do, wherever it's listed.
+pub data Addition<Value: Owned + Copy + Equal> {
+  before: Schedule<Value>,
+  exception: Rule<Value>,
+  position: Size,
+  after: Schedule<Value>,
+}
+
+spec fn Addition.is_valid(self) -> Bool {
+  identical(@after.default, @before.default)
+    and @position < @after.rules.size
+    and identical(@after.rules[@position], @exception)
+    and identical(@after.rules.without(@position), @before.rules)
+}
+
+spec fn Addition.is_highest(self) -> Bool {
+  every rule in @before.rules { rule.rank < @exception.rank }
 }
 
 spec fn day_of(minute: LocalMinute) -> Int { minute.number.floor_div(1440) }
 
 // An exception changes nothing beyond its own days and the day after each.
-pub proof fn other_days_are_untouched(
-  before: Schedule<Int>,
-  exception: Rule<Int>,
-  after: Schedule<Int>,
+pub proof fn other_days_are_untouched<Value: Owned + Copy + Equal>(
+  addition: Addition<Value>,
   minute: LocalMinute,
 ) {
-  require adds(before, exception, after)
-  require not is_for(exception, day_of(minute)) and not is_for(exception, day_of(minute) - 1)
-  claim after.at(minute).value == before.at(minute).value
+  claim if addition.is_valid()
+      and not is_for(addition.exception, day_of(minute))
+      and not is_for(addition.exception, day_of(minute) - 1) {
+    identical(addition.after.at(minute).value, addition.before.at(minute).value)
+  }
+
+  winner_is_kept(addition, minute)
+  rules_keep_their_force(addition, minute)
 }
 
 // An overlay changes nothing outside its own spans, whatever its rank.
-pub proof fn overlay_stays_in_its_spans(
-  before: Schedule<Int>,
-  exception: Rule<Int>,
-  after: Schedule<Int>,
+pub proof fn overlay_stays_in_its_spans<Value: Owned + Copy + Equal>(
+  addition: Addition<Value>,
   minute: LocalMinute,
 ) {
-  require adds(before, exception, after) and exception.effect is :overlay
-  require every day: Int {
-    not (is_for(exception, day) and reaches(exception, day, minute.number))
+  spec is_outside = every day: Int {
+    not (is_for(addition.exception, day) and reaches(addition.exception, day, minute.number))
   }
 
-  claim after.at(minute).value == before.at(minute).value
+  claim if addition.is_valid() and addition.exception.effect is :overlay and is_outside {
+    identical(addition.after.at(minute).value, addition.before.at(minute).value)
+  }
+
+  winner_is_kept(addition, minute)
+  rules_keep_their_force(addition, minute)
 }
 
 // Replacing a day never cuts the night before short, unless the exception has a span there itself.
-pub proof fn night_before_is_kept(
-  before: Schedule<Int>,
-  exception: Rule<Int>,
-  after: Schedule<Int>,
+pub proof fn night_before_is_kept<Value: Owned + Copy + Equal>(
+  addition: Addition<Value>,
   minute: LocalMinute,
 ) {
   spec today = day_of(minute)
+  spec rules = addition.before.rules
+  spec is_last_night = winner_at(rules, minute.number) is some(index)
+    and is_in_force(rules, index, today - 1)
+    and reaches(rules[index], today - 1, minute.number)
 
-  require adds(before, exception, after)
-  require not is_for(exception, today - 1) and not reaches(exception, today, minute.number)
-  require winner_at(before.rules, minute.number) is some(index)
-    and is_in_force(before.rules, index, today - 1)
-    and reaches(before.rules[index], today - 1, minute.number)
+  claim if addition.is_valid()
+      and is_last_night
+      and not is_for(addition.exception, today - 1)
+      and not reaches(addition.exception, today, minute.number) {
+    identical(addition.after.at(minute).value, addition.before.at(minute).value)
+  }
 
-  claim after.at(minute).value == before.at(minute).value
+  winner_is_kept(addition, minute)
+  rules_keep_their_force(addition, minute)
 }
 
 // When the highest rule closes two days running, nothing shows through on the second.
-pub proof fn closure_hides_everything(
-  before: Schedule<Int>,
-  exception: Rule<Int>,
-  after: Schedule<Int>,
+pub proof fn closure_hides_everything<Value: Owned + Copy + Equal>(
+  addition: Addition<Value>,
   minute: LocalMinute,
 ) {
-  require adds(before, exception, after)
-    and every rule in before.rules { rule.rank < exception.rank }
-  require exception.effect is :replace and exception.spans.is_empty()
-  require is_for(exception, day_of(minute)) and is_for(exception, day_of(minute) - 1)
-  claim after.at(minute).value == after.default
+  spec exception = addition.exception
+  spec closes_both_days = exception.effect is :replace
+    and exception.spans.is_empty()
+    and is_for(exception, day_of(minute))
+    and is_for(exception, day_of(minute) - 1)
+
+  claim if addition.is_valid() and addition.is_highest() and closes_both_days {
+    identical(addition.after.at(minute).value, addition.after.default)
+  }
+
+  rules_keep_their_force(addition, minute)
+}
+
+// Nothing keeps the highest rule from a span that starts on a day that it names.
+pub proof fn highest_rule_applies<Value: Owned + Copy + Equal>(
+  addition: Addition<Value>,
+  minute: LocalMinute,
+) {
+  spec is_inside = any day: Int {
+    is_for(addition.exception, day) and reaches(addition.exception, day, minute.number)
+  }
+
+  claim if addition.is_valid() and addition.is_highest() and is_inside {
+    identical(addition.after.at(minute).value, addition.exception.value)
+  }
+
+  rules_keep_their_force(addition, minute)
+  prove if addition.is_valid() and addition.is_highest() and is_inside {
+    covers(addition.after.rules, addition.position, minute.number)
+  }
+}
+
+// Where a rule is listed once the exception has been added.
+spec fn Addition.moved(self, index: Int) -> Int {
+  if index < @position { index } else { index + 1 }
+}
+
+// An old rule is in force as it was, unless the exception replaces the day from a higher rank.
+proof fn rules_keep_their_force<Value: Owned + Copy + Equal>(
+  addition: Addition<Value>,
+  minute: LocalMinute,
+) {
+  spec before = addition.before.rules
+  spec after = addition.after.rules
+
+  claim if addition.is_valid() {
+    every index, rule in before { identical(after[addition.moved(index)], rule) }
+  }
+
+  claim if addition.is_valid() {
+    every day in day_of(minute) - 1..=day_of(minute) {
+      every index, rule in before {
+        is_in_force(after, addition.moved(index), day)
+          == (is_in_force(before, index, day)
+            and not (replaces(addition.exception, day) and addition.exception.rank > rule.rank))
+      }
+    }
+  }
+}
+
+// The value stays if the exception doesn't cover the minute and the old winner still does.
+proof fn winner_is_kept<Value: Owned + Copy + Equal>(
+  addition: Addition<Value>,
+  minute: LocalMinute,
+) {
+  spec before = addition.before.rules
+  spec after = addition.after.rules
+  spec now = minute.number
+  spec is_undisturbed = addition.is_valid()
+    and not covers(after, addition.position, now)
+    and if winner_at(before, now) is some(index) {
+      covers(after, addition.moved(index), now)
+    } else {
+      true
+    }
+
+  claim if is_undisturbed {
+    identical(addition.after.value_at(now), addition.before.value_at(now))
+  }
+
+  rules_keep_their_force(addition, minute)
+  if is_undisturbed and winner_at(after, now) is some(index) {
+    origin = if index < addition.position { index } else { index - 1 }
+    prove addition.moved(origin) == index and covers(before, origin, now)
+    prove winner_at(before, now) == origin
+  }
 }
