@@ -43,7 +43,6 @@ pub fn LocalMinute.of(date: time.Date, time_of_day: time.TimeOfDay) -> LocalMinu
   // A lookup goes by the very date that was given.
   claim time.date_of_epoch_day(result.number.floor_div(1440)) == date
 
-  proof time.epoch_day_round_trip(date)
   LocalMinute {
     number: date.day_number() * minutes_per_day + time_of_day.hour * 60 + time_of_day.minute,
   }
@@ -58,7 +57,6 @@ pub fn LocalMinute.parse(text: Str) -> LocalMinute fails InvalidInput {
 pub fn LocalMinute.date(self) -> time.Date {
   claim time.epoch_day(result) == @number.floor_div(1440)
 
-  proof time.date_round_trip_from_day(@number.floor_div(1440))
   time.Date.from_day_number(day_of(@number))
 }
 

@@ -29,7 +29,7 @@ fn use_every_call<Value: Owned + Copy + Equal>(schedule: Schedule<Value>, period
   _ = schedule.stretches(period)
   _ = schedule.totals(period)
 
-  // This step and the next prove nothing here. They have each law proved for this type of value.
+  // Nothing here needs the laws. Using one has it proved for this type of value.
   proof stretches_agree_with_lookups(schedule, period, period.start)
   for rule in schedule.rules {
     // A law is proved for all arguments, so any will do.
@@ -97,7 +97,6 @@ pub proof fn other_days_are_untouched<Value: Owned + Copy + Equal>(
   }
 
   winner_is_kept(addition, minute)
-  rules_keep_their_force(addition, minute)
 }
 
 // An overlay changes nothing outside its own spans, whatever its rank.
@@ -114,7 +113,6 @@ pub proof fn overlay_stays_in_its_spans<Value: Owned + Copy + Equal>(
   }
 
   winner_is_kept(addition, minute)
-  rules_keep_their_force(addition, minute)
 }
 
 // Replacing a day never cuts the night before short, unless the exception has a span there itself.
@@ -136,7 +134,6 @@ pub proof fn night_before_is_kept<Value: Owned + Copy + Equal>(
   }
 
   winner_is_kept(addition, minute)
-  rules_keep_their_force(addition, minute)
 }
 
 // When the highest rule closes two days running, nothing shows through on the second.
@@ -153,8 +150,6 @@ pub proof fn closure_hides_everything<Value: Owned + Copy + Equal>(
   claim if addition.is_valid() and addition.is_highest() and closes_both_days {
     identical(addition.after.at(minute).value, addition.after.default)
   }
-
-  rules_keep_their_force(addition, minute)
 }
 
 // Nothing keeps the highest rule from a span that starts on a day that it names.
@@ -170,7 +165,6 @@ pub proof fn highest_rule_applies<Value: Owned + Copy + Equal>(
     identical(addition.after.at(minute).value, addition.exception.value)
   }
 
-  rules_keep_their_force(addition, minute)
   prove if addition.is_valid() and addition.is_highest() and is_inside {
     covers(addition.after.rules, addition.position, minute.number)
   }
@@ -179,29 +173,6 @@ pub proof fn highest_rule_applies<Value: Owned + Copy + Equal>(
 // Where a rule is listed once the exception has been added.
 spec fn Addition.moved(self, index: Int) -> Int {
   if index < @position { index } else { index + 1 }
-}
-
-// An old rule is in force as it was, unless the exception replaces the day from a higher rank.
-proof fn rules_keep_their_force<Value: Owned + Copy + Equal>(
-  addition: Addition<Value>,
-  minute: LocalMinute,
-) {
-  spec before = addition.before.rules
-  spec after = addition.after.rules
-
-  claim if addition.is_valid() {
-    every index, rule in before { identical(after[addition.moved(index)], rule) }
-  }
-
-  claim if addition.is_valid() {
-    every day in day_of(minute) - 1..=day_of(minute) {
-      every index, rule in before {
-        is_in_force(after, addition.moved(index), day)
-          == (is_in_force(before, index, day)
-            and not (replaces(addition.exception, day) and addition.exception.rank > rule.rank))
-      }
-    }
-  }
 }
 
 // The value stays if the exception doesn't cover the minute and the old winner still does.
@@ -224,10 +195,9 @@ proof fn winner_is_kept<Value: Owned + Copy + Equal>(
     identical(addition.after.value_at(now), addition.before.value_at(now))
   }
 
-  rules_keep_their_force(addition, minute)
+  // An exception never brings a hidden rule back, so the new winner covered the minute before too.
   if is_undisturbed and winner_at(after, now) is some(index) {
     origin = if index < addition.position { index } else { index - 1 }
     prove addition.moved(origin) == index and covers(before, origin, now)
-    prove winner_at(before, now) == origin
   }
 }

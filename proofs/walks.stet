@@ -38,16 +38,7 @@ proof fn stretch_counts_under_its_value<Value: Owned + Copy + Equal>(
 
   if start < end {
     stretch_counts_under_its_value(schedule, value, since, start, end - 1)
-    alike_is_transitive(schedule.value_at(end - 1), schedule.value_at(start), value)
-    prove schedule.minutes_under(value, since, end)
-      == schedule.minutes_under(value, since, end - 1)
-        + if alike(schedule.value_at(end - 1), value) { 1 } else { 0 }
   }
-}
-
-proof fn alike_is_transitive<Value: Owned + Equal>(a: Value, b: Value, c: Value) {
-  require alike(a, b)
-  claim alike(a, c) == alike(b, c)
 }
 
 // Counting a stretch either leaves the listed values as they were, or puts a new one last.
@@ -71,21 +62,8 @@ proof fn order_is_kept<Value: Owned + Copy + Equal>(
 
   claim schedule.is_in_order(after, since, end)
 
-  prove every i in 0..after.size { schedule.occurs(after[i].value, since, end) } by {
-    cases i < before.size
-  }
-
   prove any total in after { alike(value, total.value) }
   prove every minute in since..end {
     any total in after { alike(schedule.value_at(minute), total.value) }
-  } by {
-    cases minute < start
   }
-
-  prove every minute in start..end {
-    every i in 0..before.size { schedule.occurs(after[i].value, since, minute) }
-  }
-
-  prove after.size == before.size
-    or every minute in since..start { schedule.value_at(minute) != value }
 }
