@@ -86,24 +86,52 @@ A date has to match an item of each list that's given. An empty list matches no 
 | The 15th and the last day | `Days { monthly: [:day(15), :last_day] }` |
 | The fourth Thursday of November | `Days { monthly: [:nth(4, :thursday)], seasons: [Season.parse("11-01", "11-30")] }` |
 
+## Floats
+Values are compared with `==`, so 0.0 and -0.0 are one value, and a NaN isn't equal even to itself.
+A NaN, or a record that holds one, counts as a new value at each midnight and each edge of a span. It
+gets a change, a stretch and a total each time. For "off" or "no value", use an optional or a variant.
+
 ## What's proved
 For any rules, each of the four calls comes to an end, and when it returns:
-- A lookup gives the value and the rule that "Which rule wins" describes.
+- A rule is for just the dates that its weekdays, monthly days, seasons and dates name, as "Choosing
+  days" describes.
+- A lookup gives the value and the rule that "Which rule wins" describes. Where no span covers the
+  minute, it names the highest rule that replaced the day, and the later one in a tie.
 - A period's stretches cover it exactly, each agrees with a lookup at every minute inside it, and
   neighbors have different values.
 - The next change is the first minute with another value, and none within the horizon is missed.
-- Each value that occurs in a period has one total, which is its count of minutes. The totals add up
-  to the period's length.
-- Adding an exception to the end of the list changes nothing beyond its own days and the day after
-  each, and adding an overlay changes nothing outside its own spans (proved.stet).
+- Each value that occurs in a period has one total, which is its count of minutes. The totals are in
+  order of first appearance, and add up to the period's length.
 
-The proofs are checked for values that are Ints and, apart from the last, Texts. They take as given
-which dates a `Days` includes, and count time in minute numbers.
+Wherever in the list you add an exception (proved.stet):
+- No value changes beyond its own days and the day after each, or for an overlay, outside its spans.
+- It doesn't cut short a night that began on a day that it isn't for, except during its own spans.
+- If its rank is above all others, it applies throughout its spans. If it also replaces two days
+  running and has no spans, the second has only the default.
+
+A date and a time convert to the right `LocalMinute` and back. `DateRange.parse` accepts just the
+ranges of real dates that run forward, and gives the dates that were written.
+
+### Where the proofs stop
+- They're checked for five types of value: Int, Text, F64, a variant with a payload, and a record of
+  floats, a Bool and a Text. The four calls are also checked for the demo's variant. Your own type
+  runs the same code, but isn't proved here, and one with its own `equals` may behave otherwise.
+- For a value with a NaN, it's still proved that stretches agree with lookups, that no change is
+  missed, and that its totals add up to its minutes. But a "change" may lead to the same NaN, and
+  neighbors may share it. Where it's split, and the order of its totals, are only tested.
+- The lengths of months and the numbering of days are those of Stet's `time`, whose claims are assumed.
+
+## What's checked at run time
+If you build a `Span`, `Period`, `DateRange`, `MonthDay`, `MonthlyDay` or `LocalMinute` from its
+fields, one that's out of range or runs backward panics there, unless the compiler has refused it.
+The `parse` functions and `Period.new` fail with an `InvalidInput` instead.
 
 ## What's only tested
-- Which dates a `Days` includes, against known dates and against listing each month and season.
-- Reading and printing times, spans and dates, and converting them to and from minute numbers.
-- The order of the totals, and which of two replacing rules of one rank a lookup names.
+- Reading times, periods, spans and seasons from text, all printing, and what a refusal says.
+- `plus_minutes`, `Period.new`, `Period.minutes`, `Span.all_day` and `DateRange.day`.
+- How long a call takes. Two scripts walk the whole calendar, from the year 0 to 9999, one of them
+  with a NaN every day. They'd only notice a very large slowdown.
 
-All four calls are also compared with a slow model on generated schedules, and a script walks the
-whole calendar, from the year 0 to 9999.
+All four calls are also compared with a slow model on generated schedules of Ints. Some last four
+days, and are compared at every minute. Others last 14 months, with a weekly pattern, a season and a
+monthly day under exceptions, and are compared at every hour. The model counts out its own calendar.
