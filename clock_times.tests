@@ -60,9 +60,17 @@ test "what isn't a span is refused" {
   expect Span.parse(text) fails InvalidInput { .. }
 }
 
+test "a stray digit in a span is refused" {
+  expect Span.parse(each("009:00-17:00", "09:030-17:00")) fails InvalidInput { .. }
+}
+
 test "a span reads back from its text" (span: Span) { expect Span.parse("{span}") == span }
 
 test "a refusal says what was expected" {
   message = "{Span.parse("9-5")}" catch e { "{e}" }
   expect message == `"9-5" isn't a span such as 09:00-17:30`
+}
+
+test "a refused period says which end was wrong" {
+  expect Period.parse("2027-01-08 09:00", "noon") fails InvalidInput { given: "noon", .. }
 }

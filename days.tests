@@ -63,6 +63,10 @@ test "a month without the day is skipped" {
     == "2100-02-28 2100-03-31"
 }
 
+test "no month has a sixth Friday, so one can't be named" {
+  expect Occurrence.of(each(0, 6)) is none
+}
+
 test "a date has to match every list" {
   thanksgiving = Days { monthly: [:nth(4, :thursday)], seasons: [Season.parse("11-01", "11-30")] }
   expect matches(thanksgiving, "2027-01-01", "2029-12-31") == "2027-11-25 2028-11-23 2029-11-22"
