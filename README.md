@@ -92,7 +92,7 @@ A NaN, or a record that holds one, counts as a new value at each midnight and ea
 gets a change, a stretch and a total each time. For "off" or "no value", use an optional or a variant.
 
 ## What's proved
-For any rules, each of the four calls comes to an end, and when it returns:
+For any rules, each of the four calls comes to an end without a panic, and then:
 - A rule is for just the dates that its weekdays, monthly days, seasons and dates name, as "Choosing
   days" describes.
 - A lookup gives the value and the rule that "Which rule wins" describes. Where no span covers the
@@ -129,6 +129,8 @@ The `parse` functions and `Period.new` fail with an `InvalidInput` instead.
 ## What's only tested
 - Reading times, periods, spans and seasons from text, all printing, and what a refusal says.
 - `plus_minutes`, `Period.new`, `Period.minutes`, `Span.all_day` and `DateRange.day`.
+- That a program which imports the package can be released. A script tries the example above, and
+  eight other types of value.
 - How long a call takes. Two scripts walk the whole calendar, from the year 0 to 9999, one of them
   with a NaN every day. They'd only notice a very large slowdown.
 

@@ -1,6 +1,6 @@
 // Lays out one day's spans, so that a walk through time can jump from one edge to the next.
-
-must only panic explicitly
+//
+// A function with a `proved require` isn't `pub`, or each importer would have to prove it again.
 
 import time { Date, DayNumber }
 
@@ -84,7 +84,7 @@ fn add_pieces<Value: Owned>(edit pieces: List<Piece>, rules: [Rule<Value>], day:
 }
 
 // Returns the position of the rule that wins this minute of the plan's day, if any covers it.
-pub fn DayPlan.winner<Value: Owned>(self, rules: [Rule<Value>], minute: Int) -> Size? {
+internal fn DayPlan.winner<Value: Owned>(self, rules: [Rule<Value>], minute: Int) -> Size? {
   proved require @follows(rules) and @has_minute(minute)
   claim result == winner_at(rules, minute)
 
@@ -110,7 +110,7 @@ pub fn DayPlan.winner<Value: Owned>(self, rules: [Rule<Value>], minute: Int) -> 
 
 // Returns the first minute after this one at which a span starts or ends, or else the day's end.
 // The winner can't change before then.
-pub fn DayPlan.next_edge(self, minute: Int) -> Int {
+internal fn DayPlan.next_edge(self, minute: Int) -> Int {
   proved require @has_minute(minute)
   claim minute < result <= (@day + 1) * 1440
   claim every later in minute..result { @is_steady(minute, later) }

@@ -3,8 +3,6 @@
 
 pub module
 
-must only panic explicitly
-
 part proofs/walks
 
 import ./clock_times { day_of, last_minute }

@@ -1,5 +1,10 @@
 // Laws that compare several calls. This file is only here for its proofs, and users can't import
 // it.
+
+// This covers all the modules that are imported below. It can't go in hours.stet or day_plan.stet,
+// whose guards need claims: an importer's release checks those files without them, and would fail.
+must not panic
+
 import ./clock_times { LocalMinute, Period }
 import ./hours { Schedule, alike }
 import ./ranking { Rule, covers, is_for, is_in_force, reaches, replaces, winner_at }
