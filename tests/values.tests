@@ -75,3 +75,22 @@ test "a NaN in one field doesn't hide a change in another" {
   change = try schedule.next_change(two_days().start, 24h)
   expect change.at == LocalMinute.parse("2027-01-08 12:00") and change.value.runs_fan
 }
+
+test "a NaN doesn't change while one rule, or the default, goes on giving it" {
+  schedule = each(
+    daily(nan(), []),
+    daily(20.5, [("00:00-24:00", nan())]),
+    daily(20.5, [("03:00-04:00", 18.0), ("00:00-24:00", nan())]),
+  )
+
+  expect schedule.next_change(two_days().start, 48h) is none
+  expect lengths(schedule) == [2880] and counts(schedule) == [2880]
+}
+
+test "a night whose setting holds a NaN is one stretch, and all such nights have one total" {
+  night = Setting { degrees: nan(), runs_fan: true }
+  schedule = daily(Setting { degrees: 20.5, runs_fan: false }, [("22:00-06:00", night)])
+  change = try schedule.next_change(LocalMinute.parse("2027-01-08 23:00"), 24h)
+  expect change.at == LocalMinute.parse("2027-01-09 06:00")
+  expect lengths(schedule) == [360, 960, 480, 960, 120] and counts(schedule) == [960, 1920]
+}
