@@ -41,6 +41,11 @@ pub spec fn Schedule.value_at(self, minute: Int) -> Value {
 // isn't `==` even to itself.
 pub spec fn alike<Value: Owned + Equal>(a: Value, b: Value) -> Bool { a == b or identical(a, b) }
 
+// Another rule, or the default, takes over at this minute. No value can change at any other.
+pub spec fn Schedule.is_handover(self, minute: Int) -> Bool {
+  winner_at(@rules, minute - 1) != winner_at(@rules, minute)
+}
+
 pub data Lookup<Value: Owned> {
   value: Value,
   // The rule whose span won. If no span covers the minute, it's the highest rule that replaced the
@@ -107,6 +112,8 @@ pub fn Schedule.next_change(self, after: LocalMinute, horizon: Duration) -> Chan
     none => every minute in start..=reach { alike(@value_at(minute), @value_at(start)) }
   }
 
+  claim if result is some(change) { @is_handover(change.at.number) }
+
   last = min(after.number + horizon / 1m, last_minute)
   if last <= after.number { return none }
   var plan = DayPlan(@rules, day_of(after.number))
@@ -124,6 +131,7 @@ pub fn Schedule.stretches(self, period: Period) -> List<Stretch<Value>> {
   claim covers_exactly(result, period.start.number, period.end.number)
   claim every stretch in result { @agrees_with(stretch) }
   claim every i in 1..result.size { result[i - 1].value != result[i].value }
+  claim every i in 1..result.size { @is_handover(result[i].period.start.number) }
 
   var stretches = List<Stretch<Value>>()
   var start = period.start.number, plan = DayPlan(@rules, day_of(start))
@@ -173,6 +181,7 @@ pub fn Schedule.totals(self, period: Period) -> List<Total<Value>> {
   claim @is_tally(result, period.start.number, period.end.number)
   claim result.sum(total => total.minutes) == period.end.number - period.start.number
   claim @is_in_order(result, period.start.number, period.end.number)
+  claim result.size <= @rules.size + 1
 
   // This doesn't call `stretches`, whose list would grow with the period.
   var totals = List<Total<Value>>()

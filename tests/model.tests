@@ -1,5 +1,5 @@
 // Compares the package with the slow model at every minute of a few crowded days.
-import hours { DateRange, Days, Effect, LocalMinute, Rule, Schedule, Span }
+import hours { DateRange, Days, Effect, LocalMinute, Period, Rule, Schedule, Span }
 import time
 
 import ./painter { Painting, paint }
@@ -89,4 +89,42 @@ test "the next change is the model's first other value" (world: World, a: Offset
 test "totals are the model's counts" (world: World, a: Offset, b: Offset) {
   (start, end) = each((min(a, b), max(a, b)), (0, minute_count - 1))
   world.painting().compare_totals(start, end)
+}
+
+// Keeps a schedule's rules, and makes each new value from a rule's position and its old value. The
+// default's position is -1.
+fn with_values<Value: Owned + Copy + Equal>(
+  schedule: Schedule<Int>,
+  value_of: fn(Int, Int) -> Value,
+) -> Schedule<Value> {
+  var result = Schedule<Value> { default: value_of(-1, schedule.default) }
+  for index, rule in schedule.rules {
+    result.rules.push(Rule {
+      name: rule.name,
+      rank: rule.rank,
+      effect: rule.effect,
+      days: rule.days,
+      spans: rule.spans,
+      value: value_of(index, rule.value),
+    })
+  }
+
+  result
+}
+
+// The tests above compare Ints with the model, so here they stand in for it.
+test "a NaN acts like a value that only its own rule has" (world: World, a: Offset, b: Offset) {
+  floats =
+    with_values(world.schedule(), (_, value) => if value == 0 { 0.0 / 0.0 } else { F64(value) })
+  ints =
+    with_values(world.schedule(), (index, value) => if value == 0 { -2 - index } else { value })
+  (start, end) = each((min(a, b), max(a, b)), (0, minute_count - 1))
+  period = Period(world.minute(start), world.minute(end))
+
+  expect floats.stretches(period).map(stretch => (stretch.period, stretch.value.to_int() else 0))
+    == ints.stretches(period).map(stretch => (stretch.period, max(stretch.value, 0)))
+  expect floats.totals(period).map(total => (total.minutes, total.value.to_int() else 0))
+    == ints.totals(period).map(total => (total.minutes, max(total.value, 0)))
+  expect floats.next_change(period.start, period.minutes() * 1m)?.at
+    == ints.next_change(period.start, period.minutes() * 1m)?.at
 }
