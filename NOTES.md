@@ -11,9 +11,9 @@
   time, so there are no time zones, and every day has 1,440 minutes, even when the clocks change.
 - **Is it a change when another rule takes over with the same value?** No. Changes and stretches go
   by the value alone.
-- **Is a float's NaN the same value as itself?** No, since values are compared with `==`. So it
-  counts as a new value at each midnight and each edge of a span, as does a record that holds one.
-  Taking all such values as one would hide a real change in a record's other fields.
+- **Are the NaNs of two rules the same value?** No, since `==` can't tell. A NaN, or a record that
+  holds one, is the same value only while it comes from the same rule, or from the default. Taking
+  all such values as one would hide a real change in a record's other fields.
 
 ## Rules that must always hold
 1. I get the value of the highest-ranked rule that covers the minute, or my default if none does.

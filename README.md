@@ -87,9 +87,10 @@ A date has to match an item of each list that's given. An empty list matches no 
 | The fourth Thursday of November | `Days { monthly: [:nth(4, :thursday)], seasons: [Season.parse("11-01", "11-30")] }` |
 
 ## Floats
-Values are compared with `==`, so 0.0 and -0.0 are one value, and a NaN isn't equal even to itself.
-A NaN, or a record that holds one, counts as a new value at each midnight and each edge of a span. It
-gets a change, a stretch and a total each time. For "off" or "no value", use an optional or a variant.
+Values are compared with `==`, so 0.0 and -0.0 are one value. A NaN isn't equal even to itself, so it,
+or a record that holds one, counts as a value that only its own rule has, and likewise for the
+default. The NaNs of two rules get a total each, and it's a change when one takes over from the
+other. For "off" or "no value", use an optional or a variant.
 
 ## What's proved
 For any rules, each of the four calls comes to an end without a panic, and then:
@@ -102,6 +103,8 @@ For any rules, each of the four calls comes to an end without a panic, and then:
 - The next change is the first minute with another value, and none within the horizon is missed.
 - Each value that occurs in a period has one total, which is its count of minutes. The totals are in
   order of first appearance, and add up to the period's length.
+- A change or a new stretch only comes where another rule, or the default, takes over. There's at
+  most one more total than there are rules.
 
 Wherever in the list you add an exception (proved.stet):
 - No value changes beyond its own days and the day after each, or for an overlay, outside its spans.
@@ -117,8 +120,8 @@ ranges of real dates that run forward, and gives the dates that were written.
   floats, a Bool and a Text. The four calls are also checked for the demo's variant. Your own type
   runs the same code, but isn't proved here, and one with its own `equals` may behave otherwise.
 - For a value with a NaN, it's still proved that stretches agree with lookups, that no change is
-  missed, and that its totals add up to its minutes. But a "change" may lead to the same NaN, and
-  neighbors may share it. Where it's split, and the order of its totals, are only tested.
+  missed, and that its totals add up to its minutes. But a "change" may lead to another rule's NaN.
+  That each such rule has just one total, with its own minutes and in order, is only tested.
 - The lengths of months and the numbering of days are those of Stet's `time`, whose claims are assumed.
 
 ## What's checked at run time
@@ -137,3 +140,4 @@ The `parse` functions and `Period.new` fail with an `InvalidInput` instead.
 All four calls are also compared with a slow model on generated schedules of Ints. Some last four
 days, and are compared at every minute. Others last 14 months, with a weekly pattern, a season and a
 monthly day under exceptions, and are compared at every hour. The model counts out its own calendar.
+The four-day ones are also walked with NaNs among their values.

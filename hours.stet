@@ -119,7 +119,7 @@ pub fn Schedule.next_change(self, after: LocalMinute, horizon: Duration) -> Chan
   var plan = DayPlan(@rules, day_of(after.number))
   end = @stretch_end(edit plan, after.number, last + 1)
   if end > last { return none }
-  Change { at: LocalMinute { number: end }, value: @value_by_plan(edit plan, end) }
+  Change { at: LocalMinute { number: end }, value: @value_of(@winner_by_plan(edit plan, end)) }
 }
 
 // A period with one value throughout.
@@ -138,10 +138,10 @@ pub fn Schedule.stretches(self, period: Period) -> List<Stretch<Value>> {
   while start < period.end.number {
     decreases period.end.number - start
     invariant if stretches.last() is some(last) and start < period.end.number {
-      last.value != @value_at(start)
+      last.value != @value_at(start) and @is_handover(start)
     }
 
-    value = @value_by_plan(edit plan, start)
+    value = @value_of(@winner_by_plan(edit plan, start))
     end = @stretch_end(edit plan, start, period.end.number)
     stretches.push(Stretch {
       period: Period { start: LocalMinute { number: start }, end: LocalMinute { number: end } },
@@ -186,9 +186,9 @@ pub fn Schedule.totals(self, period: Period) -> List<Total<Value>> {
   // This doesn't call `stretches`, whose list would grow with the period.
   var totals = List<Total<Value>>()
 
-  // The positions of the totals that `==` can find. Those with a NaN are left out, since there can
-  // be more of them each day, and searching them would take time that's quadratic in the period.
-  var findable = List<Size>()
+  // The position of the total that each rule began, and last the default's. `==` couldn't find a
+  // NaN's total again.
+  var begun = List<Size?>.filled(@rules.size + 1, none)
   var start = period.start.number, plan = DayPlan(@rules, day_of(start))
   while start < period.end.number {
     decreases period.end.number - start
@@ -196,10 +196,17 @@ pub fn Schedule.totals(self, period: Period) -> List<Total<Value>> {
     invariant @is_tally(totals, period.start.number, start)
     invariant totals.sum(total => total.minutes) == start - period.start.number
     invariant @is_in_order(totals, period.start.number, start)
-    invariant every index in findable { index < totals.size }
-    invariant every index, total in totals { total.value != total.value or findable.has(index) }
+    invariant begun.size == @rules.size + 1
+    invariant totals.size == begun.count(position => position is not none)
+    invariant every source, position in begun {
+      if position is some(index) {
+        index < totals.size
+          and identical(totals[index].value, @rules.get(source)?.value else @default)
+      }
+    }
 
-    value = @value_by_plan(edit plan, start)
+    winner = @winner_by_plan(edit plan, start)
+    value = @value_of(winner)
     end = @stretch_end(edit plan, start, period.end.number)
     prove every other: Value {
       @minutes_under(other, period.start.number, end)
@@ -210,10 +217,11 @@ pub fn Schedule.totals(self, period: Period) -> List<Total<Value>> {
     }
 
     spec before = totals
-    match findable.first_where(index => totals[index].value == value) {
+    source = winner else @rules.size
+    match begun[source] else totals.find_where(total => total.value == value) {
       some(index) => totals[index].minutes += end - start
       none => {
-        if value == value { findable.push(totals.size) }
+        begun[source] = totals.size
         totals.push(Total { value, minutes: end - start })
       }
     }
@@ -230,7 +238,7 @@ pub spec fn Schedule.minutes_under(self, value: Value, start: Int, end: Int) -> 
 }
 
 // Each value that occurs from `start` to `end` is listed once, with its count, and no other is. One
-// that holds a NaN may be listed several times, and then those totals add up to its count.
+// that holds a NaN may be listed for several rules, and then those totals add up to its count.
 pub spec fn Schedule.is_tally(self, totals: [Total<Value>], start: Int, end: Int) -> Bool {
   (every total in totals {
     0 < total.minutes
@@ -273,34 +281,45 @@ fn Schedule.stretch_end(self, edit plan: DayPlan, start: MinuteNumber, limit: In
   proved require start < limit <= last_minute + 1 and plan.follows(@rules)
   claim start < result <= limit and plan.follows(@rules)
   claim every minute in start..result { alike(@value_at(minute), @value_at(start)) }
-  claim result == limit or @value_at(result) != @value_at(start)
+  claim result == limit or (@value_at(result) != @value_at(start) and @is_handover(result))
 
-  value = @value_by_plan(edit plan, start)
+  first = @winner_by_plan(edit plan, start)
+  value = @value_of(first)
   var edge = plan.next_edge(start)
-  proof value_is_steady(self, plan, start, edge)
+  proof winner_is_steady(self, plan, start, edge)
   while edge < limit {
     decreases limit - edge
 
     // Only edges are looked up, and the minutes between them have the value too.
-    invariant every minute in start..edge { alike(@value_at(minute), value) }
+    invariant every minute in start..edge {
+      winner_at(@rules, minute) == winner_at(@rules, start) or @value_at(minute) == value
+    }
 
-    if @value_by_plan(edit plan, edge) != value { return edge }
+    // While one rule goes on winning there's no change, even if its value is a NaN.
+    winner = @winner_by_plan(edit plan, edge)
+    if winner != first and @value_of(winner) != value { return edge }
     spec passed = edge
     edge = plan.next_edge(edge)
 
     // Nothing starts or ends in the minutes that were just skipped.
-    proof value_is_steady(self, plan, passed, edge)
+    proof winner_is_steady(self, plan, passed, edge)
   }
 
   limit
 }
 
 // Moves the plan to this minute's day if it's for another, so that a walk plans each day once.
-fn Schedule.value_by_plan(self, edit plan: DayPlan, minute: MinuteNumber) -> Value {
+fn Schedule.winner_by_plan(self, edit plan: DayPlan, minute: MinuteNumber) -> Size? {
   proved require plan.follows(@rules)
   claim plan.follows(@rules) and plan.has_minute(minute)
-  claim identical(result, @value_at(minute))
+  claim result == winner_at(@rules, minute)
 
   if plan.day != day_of(minute) { plan = DayPlan(@rules, day_of(minute)) }
-  if plan.winner(@rules, minute) is some(index) { @rules[index].value } else { @default }
+  plan.winner(@rules, minute)
+}
+
+fn Schedule.value_of(self, winner: Size?) -> Value {
+  proved require if winner is some(index) { index < @rules.size }
+
+  if winner is some(index) { @rules[index].value } else { @default }
 }

@@ -2,7 +2,7 @@
 
 part of hours
 
-proof fn value_is_steady<Value: Owned + Copy + Equal>(
+proof fn winner_is_steady<Value: Owned + Copy + Equal>(
   schedule: Schedule<Value>,
   plan: DayPlan,
   start: Int,
@@ -10,11 +10,6 @@ proof fn value_is_steady<Value: Owned + Copy + Equal>(
 ) {
   require plan.follows(schedule.rules), every minute in start..end { plan.is_steady(start, minute) }
   claim every minute in start..end {
-    identical(schedule.value_at(minute), schedule.value_at(start))
-  }
-
-  // Minutes that are inside the same pieces have the same winner, and so the same value.
-  prove every minute in start..end {
     winner_at(schedule.rules, minute) == winner_at(schedule.rules, start)
   } by {
     // No span starts or ends between the two, so the same rules cover both.
@@ -54,8 +49,12 @@ proof fn order_is_kept<Value: Owned + Copy + Equal>(
 
   require since <= start < end and schedule.is_in_order(before, since, start)
   require every minute in start..end { alike(schedule.value_at(minute), value) }
-  require after.size
-    == before.size + if any total in before { total.value == value } { 0 } else { 1 }
+  require if after.size == before.size {
+    any total in before { alike(total.value, value) }
+  } else {
+    after.size == before.size + 1 and every total in before { total.value != value }
+  }
+
   require every i, total in after {
     identical(total.value, if i < before.size { before[i].value } else { value })
   }

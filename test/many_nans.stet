@@ -1,11 +1,9 @@
-// A NaN gets a new total every day. If `totals` searched through those, this would take hours and
-// not seconds, and the script would run out of time.
+// Walks the whole calendar with a NaN on every day, which has to keep one total throughout.
 import hours { DateRange, Days, Period, Rule, Schedule, Span }
 
 fn main() -> u8 {
   calendar = Period.parse("0000-01-01 00:00", "9999-12-31 23:59")
 
-  // The only number comes late, so that its total is behind a great many NaNs.
   evenings = Rule<F64> {
     name: "evenings",
     rank: 0,
@@ -14,12 +12,19 @@ fn main() -> u8 {
     value: 20.5,
   }
 
-  totals = Schedule<F64> { default: 0.0 / 0.0, rules: [evenings] }.totals(calendar)
-  nan_count = totals.count(total => total.value.is_nan())
-  heated = totals.filter(total => total.value == 20.5).map(total => total.minutes)
+  schedule = Schedule<F64> { default: 0.0 / 0.0, rules: [evenings] }
+  totals = schedule.totals(calendar).map(total => (total.value.to_fixed(1), total.minutes))
+  stretch_count = schedule.stretches(calendar).size
 
   days_in_400_years = 146_097
-  if nan_count == 25 * days_in_400_years and heated == [14 * days_in_400_years * 60] { return 0 }
-  Log.line("got {nan_count} totals of NaN, and {heated} minutes of heating")
+  evening_count = 14 * days_in_400_years
+  expected: List<(Text, Int)> = [
+    ("NaN", calendar.minutes() - evening_count * 60),
+    ("20.5", evening_count * 60),
+  ]
+  if totals == expected and stretch_count == 2 * evening_count + 1 { return 0 }
+  Log.line(
+    "got {totals.size} totals, beginning {totals.first_items(2)}, and {stretch_count} stretches"
+  )
   1
 }

@@ -60,13 +60,13 @@ test "floats are compared exactly, and the two zeros are one value" {
   expect zeros.next_change(two_days().start, 48h) is none
 }
 
-test "a NaN is a new value at each midnight and each edge of a span" {
+test "the NaNs of two rules are two values" {
   schedule = daily(nan(), [("06:00-22:00", 20.5), ("02:00-03:00", nan())])
-  expect lengths(schedule) == [120, 60, 180, 960, 120, 120, 60, 180, 960, 120]
-  expect counts(schedule) == [120, 60, 180, 1920, 120, 120, 60, 180, 120]
+  expect lengths(schedule) == [120, 60, 180, 960, 240, 60, 180, 960, 120]
+  expect counts(schedule) == [840, 120, 1920]
 
   change = try schedule.next_change(LocalMinute.parse("2027-01-08 23:00"), 24h)
-  expect change.at == LocalMinute.parse("2027-01-09 00:00") and change.value.is_nan()
+  expect change.at == LocalMinute.parse("2027-01-09 02:00") and change.value.is_nan()
 }
 
 test "a NaN in one field doesn't hide a change in another" {
