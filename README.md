@@ -112,8 +112,9 @@ Wherever in the list you add an exception (proved.stet):
 - If its rank is above all others, it applies throughout its spans. If it also replaces two days
   running and has no spans, the second has only the default.
 
-A date and a time convert to the right `LocalMinute` and back. `DateRange.parse` accepts just the
-ranges of real dates that run forward, and gives the dates that were written.
+A date and a time convert to the right `LocalMinute` and back, and `plus_minutes` moves one by just
+that many. `Period.new` and `DateRange.parse` accept just the periods, and the ranges of real dates,
+that don't run backward, and keep the ends that they were given.
 
 ### Where the proofs stop
 - They're checked for five types of value: Int, Text, F64, a variant with a payload, and a record of
@@ -131,7 +132,7 @@ The `parse` functions and `Period.new` fail with an `InvalidInput` instead.
 
 ## What's only tested
 - Reading times, periods, spans and seasons from text, all printing, and what a refusal says.
-- `plus_minutes`, `Period.new`, `Period.minutes`, `Span.all_day` and `DateRange.day`.
+- `Period.minutes`, `Span.all_day` and `DateRange.day`.
 - That a program which imports the package can be released. A script tries the example above, and
   eight other types of value.
 - How long a call takes. Two scripts walk the whole calendar, from the year 0 to 9999, one of them

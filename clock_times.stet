@@ -69,6 +69,11 @@ pub fn LocalMinute.time_of_day(self) -> time.TimeOfDay {
 
 // Returns none if the result is outside the years 0 to 9999.
 pub fn LocalMinute.plus_minutes(self, minutes: Int) -> LocalMinute? {
+  claim match result {
+    some(moved) => moved.number - @number == minutes
+    none => not (first_minute <= @number + minutes <= last_minute)
+  }
+
   LocalMinute { number: try MinuteNumber.of(try minutes.checked_add(@number)) }
 }
 
@@ -82,6 +87,9 @@ pub Period is Shown {
 }
 
 pub fn Period.new(start: LocalMinute, end: LocalMinute) -> Period fails InvalidInput {
+  claim succeeds == (start.number <= end.number)
+  claim if succeeds { result.start == start and result.end == end }
+
   if end.number < start.number {
     fail InvalidInput { given: "{start} to {end}", expected: "a period that runs forward" }
   }

@@ -22,6 +22,12 @@ test "local minutes end where the calendar does" {
   expect last.plus_minutes(Int.max_value()) is none
 }
 
+test "a period is as long as the step from its start to its end" (a: LocalMinute, b: LocalMinute) {
+  period = Period(min(a, b), max(a, b))
+  expect period.start.plus_minutes(period.minutes()) == period.end
+  expect period.end.plus_minutes(-period.minutes()) == period.start
+}
+
 test "a period may be empty, but can't run backward" {
   expect Period.parse("2027-01-08 09:00", "2027-01-09 10:00").minutes() == 25 * 60
   expect Period.parse("2027-01-08 09:00", "2027-01-08 09:00").minutes() == 0

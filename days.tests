@@ -1,3 +1,6 @@
+import sim
+import tasks
+
 // Lists the dates from `first` to `last` that are among these days.
 fn matches(days: Days, first: Str, last: Str) -> Text {
   dates = parse_date(first).through(parse_date(last))
@@ -109,6 +112,15 @@ test "days that don't exist, and dates that run backward, are refused" {
   expect Season.parse("01-01", "31-12") fails InvalidInput { given: "31-12", .. }
   expect DateRange.parse("2027-02-01", "2027-02-29") fails InvalidInput { given: "2027-02-29", .. }
   expect DateRange.parse("2027-02-02", "2027-02-01") fails InvalidInput { .. }
+}
+
+test "a backward range or a day that no month has can't be built from its fields either" {
+  sim.allow_panics(2)
+  (first, last) = (parse_date("2027-02-02"), parse_date("2027-02-01"))
+  expect tasks.isolated(() => DateRange { first, last }) fails tasks.StopReport { .. }
+
+  day = each(0, 32)
+  expect tasks.isolated(() => MonthlyDay.day(day)) fails tasks.StopReport { .. }
 }
 
 test "a season is read with each month before its day" (season: Season) {
