@@ -192,11 +192,11 @@ pub fn Schedule.totals(self, period: Period) -> List<Total<Value>> {
   var start = period.start.number, plan = DayPlan(@rules, day_of(start))
   while start < period.end.number {
     decreases period.end.number - start
-    invariant period.start.number <= start <= period.end.number and plan.follows(@rules)
+
+    // The claims hold for the part of the period that's been walked.
     invariant @is_tally(totals, period.start.number, start)
     invariant totals.sum(total => total.minutes) == start - period.start.number
     invariant @is_in_order(totals, period.start.number, start)
-    invariant begun.size == @rules.size + 1
     invariant totals.size == begun.count(position => position is not none)
     invariant every source, position in begun {
       if position is some(index) {

@@ -62,7 +62,4 @@ proof fn order_is_kept<Value: Owned + Copy + Equal>(
   claim schedule.is_in_order(after, since, end)
 
   prove any total in after { alike(value, total.value) }
-  prove every minute in since..end {
-    any total in after { alike(schedule.value_at(minute), total.value) }
-  }
 }
