@@ -24,6 +24,7 @@
 5. The next change is the first minute with another value, and none within the horizon is missed.
 6. Every minute of a period is counted once in the totals, under the value that it has.
 7. A rule applies on the days that I named, and on no others.
+8. My program can import the package and be released, with my own type of value.
 
 ## Other rules
 - A span lasts from one minute to 24 hours. An end that isn't after its start is on the next day, so

@@ -56,8 +56,11 @@ demo/main.stet is a longer example, with a season and a last Friday.
 | `totals(period)` | The minutes under each value that occurs, in order of first appearance. |
 
 Spans and periods include their start and not their end. The `parse` functions fail with an
-`InvalidInput` that says what was expected. A call's time grows with the number of rules and the
-days that it walks through.
+`InvalidInput` that says what was expected.
+
+For each day that it walks through, a call looks at every rule and every range of dates, and its
+time grows with the square of that day's spans. `totals` also compares a value with those it has
+found so far. Walking a year takes about 35 ms with 96 spans a day, and 6 s with 1,440.
 
 Times are on the wall clock, with no zone, so every day has 1,440 minutes. To ask about the present,
 convert it first: `wall = my_zone.to_local(Clock.now())`, then `LocalMinute.of(wall.date, wall.time)`.
@@ -120,6 +123,8 @@ that don't run backward, and keep the ends that they were given.
 - They're checked for five types of value: Int, Text, F64, a variant with a payload, and a record of
   floats, a Bool and a Text. The four calls are also checked for the demo's variant. Your own type
   runs the same code, but isn't proved here, and one with its own `equals` may behave otherwise.
+- In your program, the four calls keep some run-time checks of indexes and sums, so code under
+  `must not panic` can't call them. Write `claim never panics` on your function instead.
 - For a value with a NaN, it's still proved that stretches agree with lookups, that no change is
   missed, and that its totals add up to its minutes. But a "change" may lead to another rule's NaN.
   That each such rule has just one total, with its own minutes and in order, is only tested.
