@@ -1,19 +1,9 @@
 # Notes
 
 ## Open questions about the spec
-- **Does a day that's replaced lose the end of the night before?** The spec gives a span to the day
-  that it started on, so no: with Saturday replaced, Friday's 22:00-02:00 still runs to 02:00. If
-  one of Saturday's own spans covers those minutes, rank decides as usual.
-- **What does "replaces its day" hide?** Only rules of a lower rank. Rules of the same rank stay, so
-  that one special day can have several values, and so do rules of a higher rank.
-- **Which of two rules of one rank wins where they overlap?** The later one in the list.
-- **Are minutes counted on the clock or as they pass?** On the clock. The spec speaks only of local
-  time, so there are no time zones, and every day has 1,440 minutes, even when the clocks change.
-- **Is it a change when another rule takes over with the same value?** No. Changes and stretches go
-  by the value alone.
-- **Are the NaNs of two rules the same value?** No, since `==` can't tell. A NaN, or a record that
-  holds one, is the same value only while it comes from the same rule, or from the default. Taking
-  all such values as one would hide a real change in a record's other fields.
+- **Does "programs work unchanged" cover one that takes a record apart without `..`?** It can't.
+  `Days`, `Rule` and `Lookup` have new fields, so a pattern that lists all the old ones, such as
+  `Lookup { value, rule, is_default }`, has to end with `..`. The compiler says where.
 
 ## Rules that must always hold
 1. I get the value of the highest-ranked rule that covers the minute, or my default if none does.
@@ -23,8 +13,14 @@
 4. The stretches of a period cover it exactly, and each agrees with a lookup at any minute inside it.
 5. The next change is the first minute with another value, and none within the horizon is missed.
 6. Every minute of a period is counted once in the totals, under the value that it has.
-7. A rule applies on the days that I named, and on no others.
+7. A rule applies on the days that I named, with the shifts and substitutes that I asked for, and on
+   no others.
 8. My program can import the package and be released, with my own type of value.
+9. No holiday is lost or doubled by a substitute: each has at most one, on the nearest free day, and
+   no two of one rule share a day.
+10. A minute has the same value whichever call asks, and wherever the period begins or ends.
+11. My programs and saved schedules that use no Easter, shift, further choice or substitute work
+    unchanged, with the same answers, and no slower.
 
 ## Other rules
 - A span lasts from one minute to 24 hours. An end that isn't after its start is on the next day, so
@@ -38,3 +34,31 @@
   one, finds no change.
 - Times run from 0000-01-01 00:00 to 9999-12-31 23:59, which is also the latest end of a period. The
   search for a change stops there.
+- A replaced day keeps the end of the night before. If one of the day's own spans covers those
+  minutes, rank decides as usual.
+- A rule that replaces its day hides only rules of a lower rank.
+- Where two rules of one rank overlap, the later one in the list wins.
+- Minutes are counted on the clock, so every day has 1,440, even when the clocks change.
+- Changes and stretches go by the value alone, so it's no change when another rule takes over with
+  the same value.
+- A NaN, or a record that holds one, is the same value only while it comes from the same rule, or
+  from the default.
+- A choice of days can list Western Easter (the Gregorian reckoning), Orthodox Easter (the Julian
+  one, as a Gregorian date) or both, in any year. A date has to match that list like the others.
+- A choice can be shifted by up to 366 days either way, and a larger shift is refused. Its lists pick
+  the dates first, and then each moves. No date outside the years 0000 to 9999 is picked or kept.
+- A rule's holidays are the dates that any of its choices gives. A date given twice counts once.
+- A rule's weekend is the weekdays on which its holidays are made up earlier or later. A weekday
+  named both ways is refused, and so is a weekend of seven days.
+- A holiday on the weekend gets the nearest day in its direction that isn't on the weekend, one of
+  the rule's holidays or already its substitute for another. Earlier holidays choose first, and other
+  rules play no part.
+- That search passes the holiday's own run of weekend days, and gives up at the next weekend day or
+  at either end of the calendar.
+- A substitute comes as well as its holiday or instead of it, as the rule declares. A holiday with no
+  substitute stays either way.
+- A shifted day or a substitute is the rule's day in every way, and a date that the rule has moved
+  away from is left to the other rules.
+- When a lookup's rule is there by a substitute, the lookup gives the holiday that it stands in for,
+  which is the date after any shift. A span goes by the day it started on, and if spans from two
+  days both cover the minute, the later day counts. A span that a higher rule dropped covers nothing.
