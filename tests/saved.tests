@@ -1,0 +1,43 @@
+// What an importer saved before there were moving holidays still has to open.
+import bytes { Bytes }
+import codec
+import hours { DateRange, Days, Rule, Schedule, Season }
+import json { Json }
+
+import ./samples { bar_with }
+
+data Saved is Json, Bytes { schedule: Schedule<Text> }
+
+fn old_schedule() -> Saved {
+  days = Days {
+    monthly: [:last(:friday)],
+    seasons: [Season.parse("11-01", "02-29")],
+    dates: [DateRange.parse("2027-01-01", "2027-12-31")],
+  }
+
+  Saved {
+    schedule: bar_with([
+      Rule { name: "x", rank: 1, effect: :replace, days, spans: [], value: "closed" },
+    ]),
+  }
+}
+
+const old_json = `{"schedule":{"default":"closed","rules":[{"name":"weekend","rank":0,`
+  + `"effect":"overlay","days":{"weekdays":["friday","saturday"]},"spans":["20:00-02:00"],`
+  + `"value":"open"},{"name":"x","rank":1,"effect":"replace","days":{"monthly":[{"last":"friday"}],`
+  + `"seasons":[{"first":{"month":11,"day":1},"last":{"month":2,"day":29}}],`
+  + `"dates":[{"first":"2027-01-01","last":"2027-12-31"}]},"spans":[],"value":"closed"}]}}`
+
+const old_bytes = "81ea65822f27e5c8a2061b24df30bc32568194913ae384ac04ce0c5a2bba5ae0e0e062c0850dc00a"
+  + "ea477765656b656e6400614b32303a30302d30323a3030446f70656ec066f584ac04ce0c5a2bba5aa102c090f8bb82"
+  + "b2c57fd0010b82b2c57fd0181d02a102c090f8bb19535119bf5261c1f8bbc0850de04178016046636c6f736564c0fb"
+  + "2546636c6f736564"
+
+test "old JSON is read as it was saved, and written back the same" {
+  expect json.decode_strict<Saved>(old_json) == old_schedule()
+  expect json.encode(old_schedule()) == old_json
+}
+
+test "old bytes are read as they were saved" {
+  expect bytes.try_decode<Saved>(try codec.from_hex(old_bytes)) == old_schedule()
+}
