@@ -88,6 +88,10 @@ A date has to match an item of each list that's given. An empty list matches no 
 | The last Friday of a month | `Days { monthly: [:last(:friday)] }` |
 | The 15th and the last day | `Days { monthly: [:day(15), :last_day] }` |
 | The fourth Thursday of November | `Days { monthly: [:nth(4, :thursday)], seasons: [Season.parse("11-01", "11-30")] }` |
+| Easter Sunday, by both reckonings | `Days { easter: [:western, :orthodox] }` |
+
+Western Easter is by the Gregorian reckoning, and Orthodox Easter by the Julian one, given as an
+ordinary Gregorian date. Both work in every year.
 
 ## Floats
 Values are compared with `==`, so 0.0 and -0.0 are one value. A NaN isn't equal even to itself, so it,

@@ -5,6 +5,7 @@ must only panic explicitly
 import time { Date }
 
 import ./clock_times { InvalidInput }
+import ./easter { Easter }
 
 pub type Weekday = monday | tuesday | wednesday | thursday | friday | saturday | sunday
 
@@ -36,6 +37,7 @@ pub data Days {
   monthly: List<MonthlyDay>? = none,
   seasons: List<Season>? = none,
   dates: List<DateRange>? = none,
+  easter: List<Easter>? = none,
 }
 
 pub fn Days.includes(self, date: Date) -> Bool {
@@ -49,6 +51,7 @@ pub fn Days.includes(self, date: Date) -> Bool {
     })
     and (if @weekdays is some(weekdays) { weekdays.any(day => day.includes(date)) } else { true })
     and (if @monthly is some(days) { days.any(day => day.includes(date)) } else { true })
+    and (if @easter is some(feasts) { feasts.any(feast => feast.includes(date)) } else { true })
 }
 
 fn Weekday.includes(self, date: Date) -> Bool {
@@ -126,6 +129,7 @@ pub spec fn Days.names(self, date: Date) -> Bool {
   if @monthly is some(days) and not any day in days { day.names(date) } { return false }
   if @seasons is some(seasons) and not any season in seasons { season.names(date) } { return false }
   if @dates is some(ranges) and not any range in ranges { range.names(date) } { return false }
+  if @easter is some(feasts) and not any feast in feasts { feast.names(date) } { return false }
   true
 }
 

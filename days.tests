@@ -11,6 +11,7 @@ test "no list means every day, and an empty list means none" (date: Date) {
   expect Days {}.includes(date)
   expect not Days { weekdays: [] }.includes(date) and not Days { monthly: [] }.includes(date)
   expect not Days { seasons: [] }.includes(date) and not Days { dates: [] }.includes(date)
+  expect not Days { easter: [] }.includes(date)
 }
 
 test "weekdays" {
@@ -105,6 +106,32 @@ test "dates include both ends, in any order" {
   }
 
   expect matches(days, "2026-01-01", "2029-01-01") == "2027-05-06 2027-12-31 2028-01-01"
+}
+
+test "each Easter is one day of its year" {
+  (easter, date) = each(
+    (Easter.western, "1954-04-18"),
+    (Easter.western, "1981-04-19"),
+    (Easter.western, "2027-03-28"),
+    (Easter.western, "2038-04-25"),
+    (Easter.western, "2285-03-22"),
+    (Easter.western, "9999-03-28"),
+    (Easter.orthodox, "2027-05-02"),
+    (Easter.orthodox, "2028-04-16"),
+    (Easter.orthodox, "2100-05-02"),
+    (Easter.orthodox, "9999-06-27"),
+  )
+
+  year = date.first_bytes(4)
+  expect matches(Days { easter: [easter] }, "{year}-01-01", "{year}-12-31") == date
+}
+
+test "both Easters can be listed, and a date still has to match the other lists" {
+  both = Days { easter: [:orthodox, :western] }
+  expect matches(both, "2027-01-01", "2028-12-31") == "2027-03-28 2027-05-02 2028-04-16"
+
+  early = Days { ..both, seasons: [Season.parse("03-01", "03-31")] }
+  expect matches(early, "2027-01-01", "2028-12-31") == "2027-03-28"
 }
 
 test "days that don't exist, and dates that run backward, are refused" {

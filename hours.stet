@@ -8,6 +8,7 @@ part proofs/walks
 import ./clock_times { day_of, last_minute }
 import ./day_plan { DayPlan }
 import ./days
+import ./easter
 import ./ranking { outranks, replaces, replacing_rule, winner_at }
 
 pub type LocalMinute = clock_times.LocalMinute
@@ -25,6 +26,7 @@ pub type Occurrence = days.Occurrence
 pub type Season = days.Season
 pub type MonthDay = days.MonthDay
 pub type DateRange = days.DateRange
+pub type Easter = easter.Easter
 
 pub type Rule<Value: Owned> = ranking.Rule<Value>
 pub type Effect = ranking.Effect

@@ -1,10 +1,15 @@
 // A wall calendar for the slow model. It's made by counting days, and uses none of the package's or
 // the standard library's reckoning of weekdays, months or seasons.
-import hours { Days, MonthlyDay, Season, Weekday }
+import hours { Days, Easter, MonthlyDay, Season, Weekday }
 import time { Date }
 
 // `names` has each way to name this day of its month.
-pub data CalendarDay { date: Date, weekday: Weekday, names: List<MonthlyDay> }
+pub data CalendarDay {
+  date: Date,
+  weekday: Weekday,
+  names: List<MonthlyDay>,
+  easters: List<Easter>,
+}
 
 // January 1 of the year 0 was a Saturday, like that of 2000.
 const week: List<Weekday> = [:saturday, :sunday, :monday, :tuesday, :wednesday, :thursday, :friday]
@@ -12,6 +17,30 @@ const week: List<Weekday> = [:saturday, :sunday, :monday, :tuesday, :wednesday, 
 fn month_lengths(year: Int) -> [Int; 12] {
   is_leap = year % 400 == 0 or (year % 4 == 0 and year % 100 != 0)
   [31, if is_leap { 29 } else { 28 }, 31, 30, 31, 30, 31, 31, 30, 31, 30, 31]
+}
+
+// Returns Easter's position among the year's days, by the formulas in Meeus's "Astronomical
+// Algorithms", whose letters these are.
+fn easter_position(easter: Easter, year: time.Year) -> Int {
+  march_22 = month_lengths(year)[..2].sum() + 21
+  (a, b, c) = (year % 19, year / 100, year % 100)
+  match easter {
+    :western => {
+      h = (19 * a + b - b / 4 - (b - (b + 8) / 25 + 1) / 3 + 15) % 30
+      l = (32 + 2 * (b % 4) + 2 * (c / 4) - h - c % 4) % 7
+      march_22 + h + l - 7 * ((a + 11 * h + 22 * l) / 451)
+    }
+    :orthodox => {
+      d = (19 * a + 15) % 30
+      e = (2 * (year % 4) + 4 * (year % 7) - d + 34) % 7
+
+      // The Julian calendar began two days ahead, and loses one with each leap day that only it
+      // has.
+      var lag = -2
+      for century in 1..=b { lag += 29 - month_lengths(century * 100)[1] }
+      march_22 + d + e + lag
+    }
+  }
 }
 
 pub fn days_of_year(year: time.Year) -> List<CalendarDay> {
@@ -27,12 +56,14 @@ pub fn days_of_year(year: time.Year) -> List<CalendarDay> {
       var names: List<MonthlyDay> = [:day(at + 1), :nth(occurrence, weekday)]
       if not weekdays[at + 1..].has(weekday) { names.push(:last(weekday)) }
       if at + 1 == length { names.push(:last_day) }
-      days.push(CalendarDay { date: Date { year, month: index + 1, day: at + 1 }, weekday, names })
+      date = Date { year, month: index + 1, day: at + 1 }
+      days.push(CalendarDay { date, weekday, names, easters: [] })
     }
 
     passed += length
   }
 
+  for easter in Easter.all { days[easter_position(easter, year)].easters.push(easter) }
   days
 }
 
@@ -42,6 +73,7 @@ pub fn CalendarDay.is_among(self, days: Days) -> Bool {
     days.monthly.map(names => names.count(name => @names.has(name))),
     days.seasons.map(seasons => seasons.count(season => @is_in(season))),
     days.dates.map(ranges => ranges.count(range => range.first <= @date <= range.last)),
+    days.easter.map(easters => easters.count(easter => @easters.has(easter))),
   ]
 
   not hits.has(0)
@@ -64,4 +96,15 @@ test "the model's calendar has the days that a printed one does" {
 
 test "any choice of days picks what the calendar shows" (days: Days, year: time.Year) {
   for day in days_of_year(year) { expect days.includes(day.date) == day.is_among(days) }
+}
+
+test "both Easters are where the calendar has them, in every year" {
+  for year in 0..=9999 {
+    for easter in Easter.all {
+      date = try Date { year, month: 1, day: 1 }.plus_days(easter_position(easter, year))
+      days = Days { easter: [easter] }
+      expect date.year == year and days.includes(date)
+      expect not days.includes(try date.plus_days(-7)) and not days.includes(try date.plus_days(7))
+    }
+  }
 }
