@@ -89,9 +89,15 @@ A date has to match an item of each list that's given. An empty list matches no 
 | The 15th and the last day | `Days { monthly: [:day(15), :last_day] }` |
 | The fourth Thursday of November | `Days { monthly: [:nth(4, :thursday)], seasons: [Season.parse("11-01", "11-30")] }` |
 | Easter Sunday, by both reckonings | `Days { easter: [:western, :orthodox] }` |
+| Good Friday | `Days { easter: [:western], shift: -2 }` |
 
 Western Easter is by the Gregorian reckoning, and Orthodox Easter by the Julian one, given as an
 ordinary Gregorian date. Both work in every year.
+
+A `shift` moves each date that the lists pick, by up to 366 days either way. So the fourth Thursday
+of November with `shift: 1` is the day after Thanksgiving, which isn't always the fourth Friday. For
+a number from outside, use `Shift.of(n)`, which is none if it's too large. No date outside the years
+0000 to 9999 is picked or kept.
 
 ## Floats
 Values are compared with `==`, so 0.0 and -0.0 are one value. A NaN isn't equal even to itself, so it,

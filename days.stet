@@ -30,6 +30,9 @@ pub data Season { first: MonthDay, last: MonthDay }
 // Particular dates, including both ends.
 pub data DateRange { first: Date, last: Date } where first <= last
 
+// A number of days to move a date by, which is negative for an earlier one.
+pub type Shift = Int where -366 <= it <= 366
+
 // A date has to match an item of each list that's given. So `Days {}` is every day, and an empty
 // list, such as one of holidays that has run out, is no day at all.
 pub data Days {
@@ -38,10 +41,19 @@ pub data Days {
   seasons: List<Season>? = none,
   dates: List<DateRange>? = none,
   easter: List<Easter>? = none,
+  // Moves each date that the lists pick. It's optional so that JSON leaves it out when it's unused.
+  shift: Shift? = none,
 }
 
 pub fn Days.includes(self, date: Date) -> Bool {
   claim result == @names(date)
+
+  shift = @shift else return @picks(date)
+  date.plus_days(-shift) is some(origin) and @picks(origin)
+}
+
+fn Days.picks(self, date: Date) -> Bool {
+  claim result == @lists(date)
 
   (if @dates is some(ranges) { ranges.any(range => range.includes(date)) } else { true })
     and (if @seasons is some(seasons) {
@@ -124,7 +136,14 @@ fn parse_month_day(text: Str) -> MonthDay {
 // The spec functions below say which dates each choice names, and are never compiled. They call
 // none of the code above and reckon in other ways, so that one slip can't change both.
 
+// The lists pick a date of the calendar, and the shift moves it to this one.
 pub spec fn Days.names(self, date: Date) -> Bool {
+  any picked: Date {
+    @lists(picked) and time.epoch_day(picked) + (@shift else 0) == time.epoch_day(date)
+  }
+}
+
+pub spec fn Days.lists(self, date: Date) -> Bool {
   if @weekdays is some(weekdays) and not any day in weekdays { day.names(date) } { return false }
   if @monthly is some(days) and not any day in days { day.names(date) } { return false }
   if @seasons is some(seasons) and not any season in seasons { season.names(date) } { return false }

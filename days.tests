@@ -134,6 +134,36 @@ test "both Easters can be listed, and a date still has to match the other lists"
   expect matches(early, "2027-01-01", "2028-12-31") == "2027-03-28"
 }
 
+test "the lists pick the dates first, and then each one moves" {
+  november = Season.parse("11-01", "11-30")
+  day_after = Days { monthly: [:nth(4, :thursday)], seasons: [november], shift: 1 }
+  expect matches(day_after, "2027-01-01", "2027-12-31") == "2027-11-26"
+  expect matches(day_after, "2030-01-01", "2030-12-31") == "2030-11-29"
+
+  fridays = Days { weekdays: [:friday], dates: [DateRange.parse("2027-12-20", "2027-12-31")] }
+  expect matches(Days { ..fridays, shift: 1 }, "2027-01-01", "2028-12-31")
+    == "2027-12-25 2028-01-01"
+}
+
+test "a shift goes up to 366 days either way" {
+  (shift, date) = each((366, "2028-07-04"), (-366, "2026-07-03"), (0, "2027-07-04"))
+  days = Days { dates: [DateRange.parse("2027-07-04", "2027-07-04")], shift: try Shift.of(shift) }
+  expect matches(days, "2026-01-01", "2028-12-31") == date
+}
+
+test "a larger shift is refused" {
+  sim.allow_panics(1)
+  shift = each(367, -367)
+  expect Shift.of(shift) is none
+  expect tasks.isolated(() => Days { shift }) fails tasks.StopReport { .. }
+}
+
+test "no date outside the calendar is picked and shifted into it" {
+  expect matches(Days { shift: 2 }, "0000-01-01", "0000-01-03") == "0000-01-03"
+  expect matches(Days { shift: 2 }, "9999-12-30", "9999-12-31") == "9999-12-30 9999-12-31"
+  expect matches(Days { shift: -2 }, "9999-12-29", "9999-12-31") == "9999-12-29"
+}
+
 test "days that don't exist, and dates that run backward, are refused" {
   expect Season.parse("02-30", "03-01") fails InvalidInput { given: "02-30", .. }
   expect Season.parse("01-01", "31-12") fails InvalidInput { given: "31-12", .. }

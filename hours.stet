@@ -26,6 +26,7 @@ pub type Occurrence = days.Occurrence
 pub type Season = days.Season
 pub type MonthDay = days.MonthDay
 pub type DateRange = days.DateRange
+pub type Shift = days.Shift
 pub type Easter = easter.Easter
 
 pub type Rule<Value: Owned> = ranking.Rule<Value>

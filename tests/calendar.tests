@@ -67,7 +67,32 @@ pub fn days_of_year(year: time.Year) -> List<CalendarDay> {
   days
 }
 
-pub fn CalendarDay.is_among(self, days: Days) -> Bool {
+// The days of several years, counted from January 1 of the first. It also has the two years on each
+// side, where the calendar does, since a shift or a substitute can come from there.
+pub data Calendar { days: List<CalendarDay>, start: Size }
+
+pub fn Calendar.new(first: time.Year, last: time.Year) -> Calendar {
+  var days = List<CalendarDay>(), start = 0
+  for year in max(first - 2, 0)..=min(last + 2, 9999) {
+    if year == first { start = days.size }
+    days.append(days_of_year(year))
+  }
+
+  Calendar { days, start }
+}
+
+// Marks each of `days` that the choice gives.
+pub fn Calendar.marks(self, choice: Days) -> List<Bool> {
+  var marks = List.filled(@days.size, false)
+  for at, day in @days {
+    moved = at + (choice.shift else 0)
+    if 0 <= moved < marks.size and day.is_among(choice) { marks[moved] = true }
+  }
+
+  marks
+}
+
+fn CalendarDay.is_among(self, days: Days) -> Bool {
   hits = [
     days.weekdays.map(weekdays => weekdays.count(weekday => weekday == @weekday)),
     days.monthly.map(names => names.count(name => @names.has(name))),
@@ -95,7 +120,11 @@ test "the model's calendar has the days that a printed one does" {
 }
 
 test "any choice of days picks what the calendar shows" (days: Days, year: time.Year) {
-  for day in days_of_year(year) { expect days.includes(day.date) == day.is_among(days) }
+  calendar = Calendar(year, year)
+  marks = calendar.marks(days)
+  for at, day in calendar.days {
+    if day.date.year == year { expect days.includes(day.date) == marks[at] }
+  }
 }
 
 test "both Easters are where the calendar has them, in every year" {

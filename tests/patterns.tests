@@ -1,11 +1,12 @@
 // Compares the package with the slow model over a year and two months, in which weekly patterns,
 // seasons and monthly days lie under exceptions.
 import hours {
-  DateRange, Days, Effect, LocalMinute, MonthlyDay, Rule, Schedule, Season, Span, Weekday,
+  DateRange, Days, Easter, Effect, LocalMinute, MonthlyDay, Rule, Schedule, Season, Shift, Span,
+  Weekday,
 }
 import time
 
-import ./calendar { CalendarDay, days_of_year }
+import ./calendar { Calendar, CalendarDay }
 import ./painter { Painting, paint }
 
 // Spans are in whole hours here, to keep the model small. model.tests tries single minutes.
@@ -32,6 +33,8 @@ type Choice =
   | seasonal(Several<Season>)
   | monthly(Several<MonthlyDay>)
   | dated(Several<(DayOffset, DayOffset)>)
+  | easter(Several<Easter>)
+  | shifted(Shift)
 
 data Hours { start: time.Hour, extra: time.Hour }
 data Setting { rank: Few, effect: Effect, spans: Several<Hours>, value: Few }
@@ -53,6 +56,8 @@ fn Choice.narrow(self, days: Days, dates: [CalendarDay]) -> Days {
     :weekly(weekdays) => Days { ..days, weekdays: weekdays.list() }
     :seasonal(seasons) => Days { ..days, seasons: seasons.list() }
     :monthly(monthly) => Days { ..days, monthly: monthly.list() }
+    :easter(easters) => Days { ..days, easter: easters.list() }
+    :shifted(shift) => Days { ..days, shift }
     :dated(ranges) => Days {
       ..days,
       dates: ranges.list()
@@ -89,16 +94,12 @@ fn World.schedule(self, dates: [CalendarDay]) -> Schedule<Int> {
 }
 
 fn World.painting(self) -> Painting {
-  dates = days_of_year(@year) + days_of_year(@year + 1)
+  calendar = Calendar(@year, @year + 1)
+  dates = calendar.days[calendar.start..]
   schedule = @schedule(dates)
+  marks = schedule.rules.map(rule => calendar.marks(rule.days))
   first = LocalMinute.parse("{dates[0].date} 00:00")
-  paint(
-    schedule,
-    first,
-    day_count,
-    60,
-    (rule, day) => dates[day].is_among(schedule.rules[rule].days),
-  )
+  paint(schedule, first, day_count, 60, (rule, day) => marks[rule][calendar.start + day])
 }
 
 test "lookups follow patterns under exceptions at every hour" (world: World) {
