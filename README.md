@@ -99,6 +99,9 @@ of November with `shift: 1` is the day after Thanksgiving, which isn't always th
 a number from outside, use `Shift.of(n)`, which is none if it's too large. No date outside the years
 0000 to 9999 is picked or kept.
 
+A rule can list further choices in `more_days`, each with its own shift. It's then for each date that
+`days` or any of those gives, and a date that's given twice counts once.
+
 ## Floats
 Values are compared with `==`, so 0.0 and -0.0 are one value. A NaN isn't equal even to itself, so it,
 or a record that holds one, counts as a value that only its own rule has, and likewise for the

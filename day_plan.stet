@@ -64,7 +64,7 @@ fn add_pieces<Value: Owned>(edit pieces: List<Piece>, rules: [Rule<Value>], day:
     }
 
     if replacing is some(top) and rule.rank < rules[top].rank { continue }
-    if not rule.days.includes(date) { continue }
+    if not rule.applies_on(date) { continue }
     spec before = pieces
     for done, span in rule.spans {
       invariant every other: Int {

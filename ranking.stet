@@ -6,6 +6,7 @@ import time { Date, DayNumber }
 
 import ./clock_times { Span }
 import ./days { Days }
+import ./holidays { Holidays }
 
 // What a rule does to rules of a lower rank on its days. One that overlays them wins only during
 // its own spans. One that replaces them drops every span that they'd start on that day.
@@ -19,8 +20,18 @@ pub data Rule<Value: Owned> {
   rank: Int,
   effect: Effect = :overlay,
   days: Days,
+  // Further choices. The rule is for each date that `days` or any of these gives.
+  more_days: List<Days>? = none,
   spans: List<Span>,
   value: Value,
+}
+
+fn Rule.holidays(self) -> Holidays { Holidays { days: @days, more_days: @more_days } }
+
+internal fn Rule.applies_on(self, date: Date) -> Bool {
+  claim result == is_for(self, time.epoch_day(date))
+
+  @holidays().includes(date)
 }
 
 // Returns the position of the highest of the rules that replace this day.
@@ -35,7 +46,7 @@ pub fn replacing_rule<Value: Owned>(rules: [Rule<Value>], day: DayNumber) -> Siz
   date = Date.from_day_number(day)
   var best: Size? = none
   for index, rule in rules {
-    if rule.effect is not :replace or not rule.days.includes(date) { continue }
+    if rule.effect is not :replace or not rule.applies_on(date) { continue }
     if best is some(other) and rule.rank < rules[other].rank { continue }
     best = index
   }
@@ -46,9 +57,7 @@ pub fn replacing_rule<Value: Owned>(rules: [Rule<Value>], day: DayNumber) -> Siz
 // The spec functions below say what a list of rules means, and are never compiled. They name a rule
 // by its position, a day by its DayNumber and a minute by its MinuteNumber.
 
-pub spec fn is_for<Value: Owned>(rule: Rule<Value>, day: Int) -> Bool {
-  DayNumber.of(day) is not none and rule.days.names(time.date_of_epoch_day(day))
-}
+pub spec fn is_for<Value: Owned>(rule: Rule<Value>, day: Int) -> Bool { rule.holidays().has(day) }
 
 pub spec fn replaces<Value: Owned>(rule: Rule<Value>, day: Int) -> Bool {
   rule.effect is :replace and is_for(rule, day)

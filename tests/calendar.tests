@@ -1,6 +1,6 @@
 // A wall calendar for the slow model. It's made by counting days, and uses none of the package's or
 // the standard library's reckoning of weekdays, months or seasons.
-import hours { Days, Easter, MonthlyDay, Season, Weekday }
+import hours { Days, Easter, MonthlyDay, Rule, Season, Weekday }
 import time { Date }
 
 // `names` has each way to name this day of its month.
@@ -82,7 +82,7 @@ pub fn Calendar.new(first: time.Year, last: time.Year) -> Calendar {
 }
 
 // Marks each of `days` that the choice gives.
-pub fn Calendar.marks(self, choice: Days) -> List<Bool> {
+fn Calendar.marks(self, choice: Days) -> List<Bool> {
   var marks = List.filled(@days.size, false)
   for at, day in @days {
     moved = at + (choice.shift else 0)
@@ -90,6 +90,13 @@ pub fn Calendar.marks(self, choice: Days) -> List<Bool> {
   }
 
   marks
+}
+
+pub fn Calendar.holidays(self, rule: Rule<Int>) -> List<Bool> {
+  var choices: List<Days> = [rule.days]
+  if rule.more_days is some(more) { choices.extend(more) }
+  marks = choices.map(choice => @marks(choice))
+  List.filled_by(@days.size, at => marks.any(marked => marked[at]))
 }
 
 fn CalendarDay.is_among(self, days: Days) -> Bool {

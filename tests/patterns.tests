@@ -38,7 +38,14 @@ type Choice =
 
 data Hours { start: time.Hour, extra: time.Hour }
 data Setting { rank: Few, effect: Effect, spans: Several<Hours>, value: Few }
-data Exception { days: Choice, narrowed_by: Choice?, setting: Setting, has_spans: Bool }
+
+data Exception {
+  days: Choice,
+  narrowed_by: Choice?,
+  more_days: AtMostTwo<(Choice, Shift)>?,
+  setting: Setting,
+  has_spans: Bool,
+}
 
 // Every world has a pattern of each kind, and at least one exception.
 data World {
@@ -82,6 +89,9 @@ fn World.schedule(self, dates: [CalendarDay]) -> Schedule<Int> {
     var days = exception.days.narrow(Days {}, dates)
     if exception.narrowed_by is some(choice) { days = choice.narrow(days, dates) }
     var rule = exception.setting.rule("exception {index}", days)
+    rule.more_days = exception.more_days.map(
+      choices => choices.map(((choice, shift)) => choice.narrow(Days { shift }, dates))
+    )
 
     // It usually outranks a pattern, but may tie with one or lose to it.
     rule.rank += 1
@@ -97,7 +107,7 @@ fn World.painting(self) -> Painting {
   calendar = Calendar(@year, @year + 1)
   dates = calendar.days[calendar.start..]
   schedule = @schedule(dates)
-  marks = schedule.rules.map(rule => calendar.marks(rule.days))
+  marks = schedule.rules.map(rule => calendar.holidays(rule))
   first = LocalMinute.parse("{dates[0].date} 00:00")
   paint(schedule, first, day_count, 60, (rule, day) => marks[rule][calendar.start + day])
 }
