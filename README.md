@@ -102,6 +102,19 @@ a number from outside, use `Shift.of(n)`, which is none if it's too large. No da
 A rule can list further choices in `more_days`, each with its own shift. It's then for each date that
 `days` or any of those gives, and a date that's given twice counts once.
 
+## Substitutes
+A rule's `substitutes` name the weekdays on which a holiday is made up `earlier`, and those on which
+it's made up `later`. Together these are the rule's weekend. A weekday that's named both ways is
+refused, and so is a weekend of seven days.
+- A holiday on the weekend gets the nearest free day in its direction. A day is free if it isn't on
+  the weekend, one of the rule's holidays, or already its substitute for another. Earlier holidays
+  choose first.
+- The search passes the run of weekend days that the holiday is in, and gives up at the next weekend
+  day or at either end of the calendar. The holiday then has no substitute, and stays.
+- With `observed: :instead`, a holiday that has a substitute is left to the other rules. With
+  `:as_well`, the rule has both days. A substitute is the rule's day in every way.
+- Other rules play no part, so two rules may take the same Monday. Keep a country's holidays in one.
+
 ## Floats
 Values are compared with `==`, so 0.0 and -0.0 are one value. A NaN isn't equal even to itself, so it,
 or a record that holds one, counts as a value that only its own rule has, and likewise for the

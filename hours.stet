@@ -10,6 +10,7 @@ import ./day_plan { DayPlan }
 import ./days
 import ./easter
 import ./ranking { outranks, replaces, replacing_rule, winner_at }
+import ./substitutes
 
 pub type LocalMinute = clock_times.LocalMinute
 pub type MinuteNumber = clock_times.MinuteNumber
@@ -28,6 +29,8 @@ pub type MonthDay = days.MonthDay
 pub type DateRange = days.DateRange
 pub type Shift = days.Shift
 pub type Easter = easter.Easter
+pub type Substitutes = substitutes.Substitutes
+pub type Observance = substitutes.Observance
 
 pub type Rule<Value: Owned> = ranking.Rule<Value>
 pub type Effect = ranking.Effect

@@ -7,6 +7,7 @@ import time { Date, DayNumber }
 import ./clock_times { Span }
 import ./days { Days }
 import ./holidays { Holidays }
+import ./substitutes { Substitutes }
 
 // What a rule does to rules of a lower rank on its days. One that overlays them wins only during
 // its own spans. One that replaces them drops every span that they'd start on that day.
@@ -22,6 +23,8 @@ pub data Rule<Value: Owned> {
   days: Days,
   // Further choices. The rule is for each date that `days` or any of these gives.
   more_days: List<Days>? = none,
+  // How those dates are made up when they fall on a weekend.
+  substitutes: Substitutes? = none,
   spans: List<Span>,
   value: Value,
 }
@@ -31,7 +34,8 @@ fn Rule.holidays(self) -> Holidays { Holidays { days: @days, more_days: @more_da
 internal fn Rule.applies_on(self, date: Date) -> Bool {
   claim result == is_for(self, time.epoch_day(date))
 
-  @holidays().includes(date)
+  substitutes = @substitutes else return @holidays().includes(date)
+  substitutes.includes(@holidays(), date)
 }
 
 // Returns the position of the highest of the rules that replace this day.
