@@ -50,7 +50,7 @@ demo/main.stet is a longer example, with a season and a last Friday.
 
 | Call | What it returns |
 |-|-|
-| `at(minute)` | The value, its rule, and whether it's the default. Where no span covers the minute, the rule is the one that replaced the day, if any did. |
+| `at(minute)` | The value, its rule, whether it's the default, and any date that it stands in for. Where no span covers the minute, the rule is the one that replaced the day, if any did. |
 | `next_change(after, horizon)` | The first later minute with another value, and that value. It's none if there isn't one up to and including the horizon. |
 | `stretches(period)` | The fewest stretches with one value each, in order. |
 | `totals(period)` | The minutes under each value that occurs, in order of first appearance. |
@@ -114,6 +114,10 @@ refused, and so is a weekend of seven days.
 - With `observed: :instead`, a holiday that has a substitute is left to the other rules. With
   `:as_well`, the rule has both days. A substitute is the rule's day in every way.
 - Other rules play no part, so two rules may take the same Monday. Keep a country's holidays in one.
+
+When the rule that a lookup names is there by a substitute, `stands_in_for` is the holiday's date,
+after any shift. Otherwise it's none. A span goes by the day it started on, and if the rule's spans
+from two days both cover the minute, the later day counts.
 
 ## Floats
 Values are compared with `==`, so 0.0 and -0.0 are one value. A NaN isn't equal even to itself, so it,

@@ -108,6 +108,14 @@ internal fn DayPlan.winner<Value: Owned>(self, rules: [Rule<Value>], minute: Int
   best
 }
 
+// Returns the day on which a rule's span over this minute started, or the later if there are two.
+internal fn DayPlan.start_day(self, rule: Size, minute: Int) -> DayNumber {
+  midnight = @day * minutes_per_day
+  started_today =
+    @pieces.any(piece => piece.rule == rule and midnight <= piece.start <= minute < piece.end)
+  if started_today { @day } else { @day - 1 }
+}
+
 // Returns the first minute after this one at which a span starts or ends, or else the day's end.
 // The winner can't change before then.
 internal fn DayPlan.next_edge(self, minute: Int) -> Int {

@@ -5,6 +5,8 @@ pub module
 
 part proofs/walks
 
+import time { Date }
+
 import ./clock_times { day_of, last_minute }
 import ./day_plan { DayPlan }
 import ./days
@@ -59,6 +61,8 @@ pub data Lookup<Value: Owned> {
   rule: read Rule<Value>?,
   // True if no span covers the minute.
   is_default: Bool,
+  // If the rule is there by a substitute, this is the holiday that it makes up.
+  stands_in_for: Date? = none,
 }
 
 // Returns the value at a local time, and the rule that's responsible for it.
@@ -92,13 +96,21 @@ pub fn Schedule.at(self, minute: LocalMinute) -> Lookup<Value> {
   }
 
   day = day_of(minute.number)
-  if DayPlan(@rules, day).winner(@rules, minute.number) is some(index) {
-    return Lookup { value: @rules[index].value, rule: @rules[index], is_default: false }
+  plan = DayPlan(@rules, day)
+  if plan.winner(@rules, minute.number) is some(index) {
+    stands_in_for = @rules[index].holiday_made_up_on(plan.start_day(index, minute.number))
+    return Lookup {
+      value: @rules[index].value,
+      rule: @rules[index],
+      is_default: false,
+      stands_in_for,
+    }
   }
 
   index = replacing_rule(@rules, day)
     else return Lookup { value: @default, rule: none, is_default: true }
-  Lookup { value: @default, rule: @rules[index], is_default: true }
+  stands_in_for = @rules[index].holiday_made_up_on(day)
+  Lookup { value: @default, rule: @rules[index], is_default: true, stands_in_for }
 }
 
 // From the minute `at`, the value is `value`.

@@ -38,6 +38,12 @@ internal fn Rule.applies_on(self, date: Date) -> Bool {
   substitutes.includes(@holidays(), date)
 }
 
+// Returns the holiday that this day is the rule's substitute for, if any.
+internal fn Rule.holiday_made_up_on(self, day: DayNumber) -> Date? {
+  substitutes = try @substitutes
+  Date.from_day_number(try substitutes.holiday_for(@holidays(), day))
+}
+
 // Returns the position of the highest of the rules that replace this day.
 pub fn replacing_rule<Value: Owned>(rules: [Rule<Value>], day: DayNumber) -> Size? {
   claim if result is some(best) { best < rules.size and replaces(rules[best], day) }

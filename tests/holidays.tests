@@ -92,6 +92,12 @@ fn days_of(rule: Rule<Text>, first: Str, last: Str) -> List<Text> {
   listed
 }
 
+fn look_up(schedule: Schedule<Text>, minute: Str) -> Text {
+  found = schedule.at(LocalMinute.parse(minute))
+  reason = if found.stands_in_for is some(date) { " for {date}" } else { "" }
+  "{found.value}, by {found.rule?.name else "no rule"}{reason}"
+}
+
 fn totals(schedule: Schedule<Text>, start: Str, end: Str) -> List<Text> {
   schedule.totals(Period.parse(start, end)).map(total => "{total.value} {total.minutes}")
 }
@@ -204,4 +210,47 @@ test "a weekday that's made up both ways is refused, and so is a weekend of seve
 test "a weekday that's listed seven times is still one day" {
   rule = made_up([yearly("07-04")], [], List.filled(7, Weekday.sunday))
   expect days_of(rule, "2027-07-01", "2027-07-31") == ["2027-07-05"]
+}
+
+test "a lookup gives the holiday that a substitute stands in for" {
+  english = office([england()])
+  expect look_up(english, "2027-12-27 10:00") == "closed, by holiday for 2027-12-25"
+  expect look_up(english, "2027-12-28 10:00") == "closed, by holiday for 2027-12-26"
+  expect look_up(english, "2022-12-26 10:00") == "closed, by holiday"
+  expect look_up(english, "2022-12-27 10:00") == "closed, by holiday for 2022-12-25"
+  expect look_up(english, "2027-12-25 10:00") == "closed, by no rule"
+
+  american = office([federal()])
+  expect look_up(american, "2027-07-05 10:00") == "closed, by holiday for 2027-07-04"
+  expect look_up(american, "2027-12-23 10:00") == "closed, by holiday for 2027-12-25"
+  expect look_up(american, "2027-12-24 10:00") == "closed, by holiday"
+  expect look_up(american, "2027-12-31 10:00") == "closed, by holiday for 2028-01-01"
+  expect look_up(american, "0000-01-01 10:00") == "closed, by holiday"
+
+  crowded = office([made_up([dated("2027-12-25", "2027-12-30")], [], [:saturday, :sunday])])
+  expect look_up(crowded, "2027-12-31 10:00") == "closed, by holiday for 2027-12-25"
+  expect look_up(crowded, "2027-12-26 10:00") == "closed, by holiday"
+}
+
+test "a shifted holiday is made up from the date that it was moved to" {
+  rule = made_up([Days { ..yearly("07-01"), shift: 3 }], [], [:sunday])
+  expect look_up(office([rule]), "2027-07-05 10:00") == "closed, by holiday for 2027-07-04"
+}
+
+test "a span stands in for what the day that it started on does" {
+  expect look_up(bar(each(Observance.all)), "2027-07-06 03:00")
+    == "party, by holiday for 2027-07-04"
+  expect look_up(bar(:as_well), "2027-07-05 03:00") == "party, by holiday"
+  expect look_up(bar(:as_well), "2027-07-05 04:00") == "closed, by holiday for 2027-07-04"
+  expect look_up(bar(:instead), "2027-07-05 01:00") == "open, by nights"
+}
+
+test "if spans from two days cover a minute, the later day counts unless it was replaced" {
+  var schedule = bar(:as_well)
+  schedule.rules[1].spans.insert(each(0, 1), Span.parse("03:00-05:00"))
+  expect look_up(schedule, "2027-07-05 02:59") == "party, by holiday"
+  expect look_up(schedule, "2027-07-05 03:00") == "party, by holiday for 2027-07-04"
+
+  schedule.rules.push(Rule { ..holiday([yearly("07-05")]), name: "repairs", rank: 2 })
+  expect look_up(schedule, "2027-07-05 03:00") == "party, by holiday"
 }
