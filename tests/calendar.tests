@@ -92,11 +92,35 @@ fn Calendar.marks(self, choice: Days) -> List<Bool> {
   marks
 }
 
-pub fn Calendar.holidays(self, rule: Rule<Int>) -> List<Bool> {
+fn Calendar.holidays(self, rule: Rule<Int>) -> List<Bool> {
   var choices: List<Days> = [rule.days]
   if rule.more_days is some(more) { choices.extend(more) }
   marks = choices.map(choice => @marks(choice))
   List.filled_by(@days.size, at => marks.any(marked => marked[at]))
+}
+
+// What a day is to one rule.
+pub type Role = other_day | own_day | substitute(holiday: Date)
+
+// Lets every holiday in the calendar choose in turn, and returns the role of each of `days`.
+pub fn Calendar.roles(self, rule: Rule<Int>) -> List<Role> {
+  holidays = @holidays(rule)
+  var roles = holidays.map(is_holiday => if is_holiday { Role.own_day } else { Role.other_day })
+  substitutes = rule.substitutes else return roles
+  weekend = substitutes.earlier + substitutes.later
+  is_weekend = @days.map(day => weekend.has(day.weekday))
+  for at, day in @days {
+    if not holidays[at] or not is_weekend[at] { continue }
+    step = if substitutes.later.has(day.weekday) { 1 } else { -1 }
+    var next = at
+    while is_weekend.get(next) == true { next += step }
+    while is_weekend.get(next) == false and roles[next] is not :other_day { next += step }
+    if is_weekend.get(next) != false { continue }
+    roles[next] = :substitute(day.date)
+    if substitutes.observed is :instead { roles[at] = :other_day }
+  }
+
+  roles
 }
 
 fn CalendarDay.is_among(self, days: Days) -> Bool {

@@ -69,7 +69,9 @@ fn World.schedule(self) -> Schedule<Int> {
 }
 
 fn World.painting(self) -> Painting {
-  paint(@schedule(), @minute(0), day_count, 1, (rule, day) => @rules[rule].days[day])
+  paint(@schedule(), @minute(0), day_count, 1, (rule, day) => {
+    if @rules[rule].days[day] { :own_day } else { :other_day }
+  })
 }
 
 test "a lookup agrees with the model at every minute" (world: World) {

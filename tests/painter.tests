@@ -1,8 +1,11 @@
 // A slow model, which paints each rule onto a row of cells, and the ways to compare the package
 // with it. It's told which days a rule is for, and never looks at the rule's `Days`.
 import hours { LocalMinute, Period, Schedule }
+import time { Date }
 
-data Cell { value: Int, rule: Size?, is_default: Bool }
+import ./calendar { Role }
+
+data Cell { value: Int, rule: Size?, is_default: Bool, stands_in_for: Date? }
 
 // `first` is a midnight. Every span has to start and end at the edge of a cell.
 pub type Painting {
@@ -13,38 +16,45 @@ pub type Painting {
 }
 
 // Paints from the lowest rule up. A rule that replaces a day first wipes what lower ranks began on
-// it. `is_for` takes a rule's position and a day's, and the rules need different names.
+// it. `role_of` takes a rule's position and a day's, and the rules need different names.
 pub fn paint(
   take schedule: Schedule<Int>,
   first: LocalMinute,
   day_count: Int,
   cell_minutes: Int,
-  is_for: fn(Int, Int) -> Bool,
+  role_of: fn(Int, Int) -> Role,
 ) -> Painting {
   rules = schedule.rules
   per_day = 1440 / cell_minutes
   order = List.filled_by(rules.size, index => index).sorted_by(index => rules[index].rank)
-  blank = Cell { value: schedule.default, rule: none, is_default: true }
+  blank = Cell { value: schedule.default, rule: none, is_default: true, stands_in_for: none }
   var cells = List.filled(day_count * per_day, blank)
-  var strokes = List<(Int, Int)>()
+  var strokes = List<(Int, Int, Date?)>()
   for index in order {
     rule = rules[index]
     for day in 0..day_count {
-      if not is_for(index, day) { continue }
-      if rule.effect is :replace {
-        strokes.retain(((other, began)) => began != day or rules[other].rank == rule.rank)
-        for edit cell in cells[day * per_day..(day + 1) * per_day] { cell.rule = index }
+      stands_in_for: Date? = match role_of(index, day) {
+        :other_day => continue
+        :own_day => none
+        :substitute(holiday) => holiday
       }
 
-      strokes.push((index, day))
+      if rule.effect is :replace {
+        strokes.retain(((other, began, _)) => began != day or rules[other].rank == rule.rank)
+        for edit cell in cells[day * per_day..(day + 1) * per_day] {
+          cell = Cell { ..blank, rule: index, stands_in_for }
+        }
+      }
+
+      strokes.push((index, day, stands_in_for))
     }
   }
 
-  for (index, day) in strokes {
+  for (index, day, stands_in_for) in strokes {
     for span in rules[index].spans {
       start = day * per_day + span.start / cell_minutes
       for edit cell in cells[start..min(start + span.minutes / cell_minutes, cells.size)] {
-        cell = Cell { value: rules[index].value, rule: index, is_default: false }
+        cell = Cell { value: rules[index].value, rule: index, is_default: false, stands_in_for }
       }
     }
   }
@@ -61,6 +71,7 @@ pub fn Painting.compare_lookups(self, start: Int, end: Int) {
     cell = @cells[offset]
     found = @schedule.at(@start_of(offset))
     expect found.value == cell.value and found.is_default == cell.is_default
+    expect found.stands_in_for == cell.stands_in_for
     expect found.rule?.name == cell.rule.map(index => @schedule.rules[index].name)
   }
 }

@@ -8,6 +8,7 @@ import time
 
 import ./calendar { Calendar, CalendarDay }
 import ./painter { Painting, paint }
+import ./samples { Weekend }
 
 // Spans are in whole hours here, to keep the model small. model.tests tries single minutes.
 const day_count = 425
@@ -43,6 +44,7 @@ data Exception {
   days: Choice,
   narrowed_by: Choice?,
   more_days: AtMostTwo<(Choice, Shift)>?,
+  weekend: Weekend?,
   setting: Setting,
   has_spans: Bool,
 }
@@ -89,6 +91,7 @@ fn World.schedule(self, dates: [CalendarDay]) -> Schedule<Int> {
     var days = exception.days.narrow(Days {}, dates)
     if exception.narrowed_by is some(choice) { days = choice.narrow(days, dates) }
     var rule = exception.setting.rule("exception {index}", days)
+    rule.substitutes = exception.weekend.map(weekend => weekend.substitutes())
     rule.more_days = exception.more_days.map(
       choices => choices.map(((choice, shift)) => choice.narrow(Days { shift }, dates))
     )
@@ -107,9 +110,9 @@ fn World.painting(self) -> Painting {
   calendar = Calendar(@year, @year + 1)
   dates = calendar.days[calendar.start..]
   schedule = @schedule(dates)
-  marks = schedule.rules.map(rule => calendar.holidays(rule))
+  roles = schedule.rules.map(rule => calendar.roles(rule))
   first = LocalMinute.parse("{dates[0].date} 00:00")
-  paint(schedule, first, day_count, 60, (rule, day) => marks[rule][calendar.start + day])
+  paint(schedule, first, day_count, 60, (rule, day) => roles[rule][calendar.start + day])
 }
 
 test "lookups follow patterns under exceptions at every hour" (world: World) {

@@ -1,5 +1,5 @@
 // Schedules that several test files use. January 8, 2027 is a Friday.
-import hours { DateRange, Days, Effect, Rule, Schedule, Span }
+import hours { DateRange, Days, Effect, Observance, Rule, Schedule, Span, Substitutes, Weekday }
 
 // A bar that opens on Friday and Saturday nights.
 pub fn bar() -> Schedule<Text> {
@@ -30,4 +30,18 @@ pub fn bar_with(exceptions: [Rule<Text>]) -> Schedule<Text> {
   var schedule = bar()
   schedule.rules.extend(exceptions)
   schedule
+}
+
+pub type Way = stays | earlier | later
+
+// Any valid weekend, in a form that's easy to generate. `workday` overrides its item of `ways`.
+pub data Weekend { ways: [Way; 7], workday: Weekday, observed: Observance }
+
+pub fn Weekend.substitutes(self) -> Substitutes {
+  days = Weekday.all.filter(day => day != @workday)
+  Substitutes {
+    earlier: days.filter(day => @ways[Int(day)] is :earlier),
+    later: days.filter(day => @ways[Int(day)] is :later),
+    observed: @observed,
+  }
 }
