@@ -5,13 +5,20 @@
 import time { Date, DayNumber }
 
 import ./clock_times { minutes_per_day }
-import ./ranking { Rule, covers, is_in_force, outranks, reaches, replacing_rule, winner_at }
+import ./ranking {
+  Rule, covers, is_in_force, is_top_replacer, outranks, reaches, replacing_rule, winner_at,
+}
 
 // One span of one rule on one day. Its ends are minute numbers.
 type Piece { rule: Size, start: Int, end: Int }
 
 // The spans that can reach one day, which are its own and those of the day before.
-pub type DayPlan { pub readonly day: DayNumber, pieces: List<Piece> }
+pub type DayPlan {
+  pub readonly day: DayNumber,
+  // The position of the highest rule that replaces the day.
+  pub readonly replacing: Size?,
+  pieces: List<Piece>,
+}
 
 spec fn holds(pieces: [Piece], index: Int, minute: Int) -> Bool {
   any piece in pieces { piece.rule == index and piece.start <= minute < piece.end }
@@ -31,16 +38,23 @@ pub spec fn DayPlan.follows<Value: Owned>(self, rules: [Rule<Value>]) -> Bool {
 
 pub fn DayPlan.new<Value: Owned>(rules: [Rule<Value>], day: DayNumber) -> DayPlan {
   claim result.day == day and result.follows(rules)
+  claim is_top_replacer(rules, day, result.replacing)
 
   var pieces = List<Piece>()
-  if DayNumber.of(day - 1) is some(day_before) { add_pieces(edit pieces, rules, day_before) }
-  add_pieces(edit pieces, rules, day)
-  DayPlan { day, pieces }
+  if DayNumber.of(day - 1) is some(day_before) { _ = add_pieces(edit pieces, rules, day_before) }
+  replacing = add_pieces(edit pieces, rules, day)
+  DayPlan { day, replacing, pieces }
 }
 
-// Adds the spans that start on this day, apart from those that are replaced.
-fn add_pieces<Value: Owned>(edit pieces: List<Piece>, rules: [Rule<Value>], day: DayNumber) {
+// Adds the spans that start on this day, apart from those that are replaced. Returns the position
+// of the rule that replaced them.
+fn add_pieces<Value: Owned>(
+  edit pieces: List<Piece>,
+  rules: [Rule<Value>],
+  day: DayNumber,
+) -> Size? {
   proved require every piece in pieces { piece.rule < rules.size }
+  claim is_top_replacer(rules, day, result)
   claim every piece in pieces { piece.rule < rules.size }
   claim every other: Int {
     every minute: Int {
@@ -51,7 +65,7 @@ fn add_pieces<Value: Owned>(edit pieces: List<Piece>, rules: [Rule<Value>], day:
   }
 
   date = Date.from_day_number(day)
-  replacing = replacing_rule(rules, day)
+  replacing = replacing_rule(rules, date)
   for index, rule in rules {
     invariant every other: Int {
       every minute: Int {
@@ -64,6 +78,9 @@ fn add_pieces<Value: Owned>(edit pieces: List<Piece>, rules: [Rule<Value>], day:
     }
 
     if replacing is some(top) and rule.rank < rules[top].rank { continue }
+
+    // In this case `replacing_rule` has already found that the rule isn't for the day.
+    if replacing is none and rule.effect is :replace { continue }
     if not rule.applies_on(date) { continue }
     spec before = pieces
     for done, span in rule.spans {
@@ -81,6 +98,8 @@ fn add_pieces<Value: Owned>(edit pieces: List<Piece>, rules: [Rule<Value>], day:
       pieces.push(Piece { rule: index, start, end: start + span.minutes })
     }
   }
+
+  replacing
 }
 
 // Returns the position of the rule that wins this minute of the plan's day, if any covers it.

@@ -45,14 +45,14 @@ pub data Days {
   shift: Shift? = none,
 }
 
-pub fn Days.includes(self, date: Date) -> Bool {
+pub inline fn Days.includes(self, date: Date) -> Bool {
   claim result == @names(date)
 
   shift = @shift else return @picks(date)
   date.plus_days(-shift) is some(origin) and @picks(origin)
 }
 
-fn Days.picks(self, date: Date) -> Bool {
+inline fn Days.picks(self, date: Date) -> Bool {
   claim result == @lists(date)
 
   (if @dates is some(ranges) { ranges.any(range => range.includes(date)) } else { true })

@@ -9,7 +9,7 @@ import ./days { Days }
 // A rule's choices, borrowed from it so that nothing here depends on its type of value.
 pub data Holidays { days: read Days, more_days: read List<Days>? }
 
-pub fn Holidays.includes(self, date: Date) -> Bool {
+pub inline fn Holidays.includes(self, date: Date) -> Bool {
   claim result == @has(time.epoch_day(date))
 
   @days.includes(date) or (@more_days is some(more) and more.any(days => days.includes(date)))

@@ -11,7 +11,7 @@ import ./clock_times { day_of, last_minute }
 import ./day_plan { DayPlan }
 import ./days
 import ./easter
-import ./ranking { outranks, replaces, replacing_rule, winner_at }
+import ./ranking { outranks, replaces, winner_at }
 import ./substitutes
 
 pub type LocalMinute = clock_times.LocalMinute
@@ -98,17 +98,17 @@ pub fn Schedule.at(self, minute: LocalMinute) -> Lookup<Value> {
   day = day_of(minute.number)
   plan = DayPlan(@rules, day)
   if plan.winner(@rules, minute.number) is some(index) {
-    stands_in_for = @rules[index].holiday_made_up_on(plan.start_day(index, minute.number))
-    return Lookup {
-      value: @rules[index].value,
-      rule: @rules[index],
-      is_default: false,
-      stands_in_for,
+    rule = @rules[index]
+    stands_in_for = if rule.substitutes is none {
+      none
+    } else {
+      rule.holiday_made_up_on(plan.start_day(index, minute.number))
     }
+
+    return Lookup { value: rule.value, rule, is_default: false, stands_in_for }
   }
 
-  index = replacing_rule(@rules, day)
-    else return Lookup { value: @default, rule: none, is_default: true }
+  index = plan.replacing else return Lookup { value: @default, rule: none, is_default: true }
   stands_in_for = @rules[index].holiday_made_up_on(day)
   Lookup { value: @default, rule: @rules[index], is_default: true, stands_in_for }
 }

@@ -31,7 +31,8 @@ pub data Rule<Value: Owned> {
 
 fn Rule.holidays(self) -> Holidays { Holidays { days: @days, more_days: @more_days } }
 
-internal fn Rule.applies_on(self, date: Date) -> Bool {
+// A walk asks this of every rule on every day, so a plain rule mustn't pay for further calls.
+internal inline fn Rule.applies_on(self, date: Date) -> Bool {
   claim result == is_for(self, time.epoch_day(date))
 
   substitutes = @substitutes else return @holidays().includes(date)
@@ -44,16 +45,10 @@ internal fn Rule.holiday_made_up_on(self, day: DayNumber) -> Date? {
   Date.from_day_number(try substitutes.holiday_for(@holidays(), day))
 }
 
-// Returns the position of the highest of the rules that replace this day.
-pub fn replacing_rule<Value: Owned>(rules: [Rule<Value>], day: DayNumber) -> Size? {
-  claim if result is some(best) { best < rules.size and replaces(rules[best], day) }
-  claim every index, rule in rules {
-    if replaces(rule, day) {
-      result is some(best) and (best == index or outranks(rules, best, index))
-    }
-  }
+// Returns the position of the highest of the rules that replace this date.
+pub fn replacing_rule<Value: Owned>(rules: [Rule<Value>], date: Date) -> Size? {
+  claim is_top_replacer(rules, time.epoch_day(date), result)
 
-  date = Date.from_day_number(day)
   var best: Size? = none
   for index, rule in rules {
     if rule.effect is not :replace or not rule.applies_on(date) { continue }
@@ -71,6 +66,16 @@ pub spec fn is_for<Value: Owned>(rule: Rule<Value>, day: Int) -> Bool { rule.hol
 
 pub spec fn replaces<Value: Owned>(rule: Rule<Value>, day: Int) -> Bool {
   rule.effect is :replace and is_for(rule, day)
+}
+
+// `top` is the highest of the rules that replace this day, or none if none does.
+pub spec fn is_top_replacer<Value: Owned>(rules: [Rule<Value>], day: Int, top: Size?) -> Bool {
+  if top is some(best) and not (best < rules.size and replaces(rules[best], day)) { return false }
+  every index, rule in rules {
+    if replaces(rule, day) {
+      top is some(best) and (best == index or outranks(rules, best, index))
+    }
+  }
 }
 
 // The rule is for this day, and no rule of a higher rank replaces the day.
