@@ -152,9 +152,11 @@ pub spec fn Days.lists(self, date: Date) -> Bool {
   true
 }
 
+pub spec fn Weekday.names(self, date: Date) -> Bool { @falls_on(time.epoch_day(date)) }
+
 // Day 0 is January 1, 1970, which was a Thursday.
-pub spec fn Weekday.names(self, date: Date) -> Bool {
-  time.epoch_day(date).floor_mod(7) == match self {
+pub spec fn Weekday.falls_on(self, day: Int) -> Bool {
+  day.floor_mod(7) == match self {
     :thursday => 0
     :friday => 1
     :saturday => 2

@@ -16,6 +16,10 @@ pub inline fn Holidays.includes(self, date: Date) -> Bool {
 }
 
 pub spec fn Holidays.has(self, day: Int) -> Bool {
+  opaque
+
+  claim if result { DayNumber.of(day) is not none }
+
   date = time.date_of_epoch_day(day)
   DayNumber.of(day) is not none
     and (@days.names(date) or (@more_days is some(more) and any days in more { days.names(date) }))

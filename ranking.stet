@@ -62,7 +62,10 @@ pub fn replacing_rule<Value: Owned>(rules: [Rule<Value>], date: Date) -> Size? {
 // The spec functions below say what a list of rules means, and are never compiled. They name a rule
 // by its position, a day by its DayNumber and a minute by its MinuteNumber.
 
-pub spec fn is_for<Value: Owned>(rule: Rule<Value>, day: Int) -> Bool { rule.holidays().has(day) }
+pub spec fn is_for<Value: Owned>(rule: Rule<Value>, day: Int) -> Bool {
+  substitutes = rule.substitutes else return rule.holidays().has(day)
+  substitutes.observes(rule.holidays(), day)
+}
 
 pub spec fn replaces<Value: Owned>(rule: Rule<Value>, day: Int) -> Bool {
   rule.effect is :replace and is_for(rule, day)
