@@ -6,7 +6,8 @@ import time { Date, DayNumber }
 
 import ./clock_times { minutes_per_day }
 import ./ranking {
-  Rule, covers, is_in_force, is_top_replacer, outranks, reaches, replacing_rule, winner_at,
+  Rule, covers, day_started, is_in_force, is_top_replacer, outranks, reaches, replacing_rule,
+  winner_at,
 }
 
 // One span of one rule on one day. Its ends are minute numbers.
@@ -128,10 +129,22 @@ internal fn DayPlan.winner<Value: Owned>(self, rules: [Rule<Value>], minute: Int
 }
 
 // Returns the day on which a rule's span over this minute started, or the later if there are two.
-internal fn DayPlan.start_day(self, rule: Size, minute: Int) -> DayNumber {
-  midnight = @day * minutes_per_day
-  started_today =
-    @pieces.any(piece => piece.rule == rule and midnight <= piece.start <= minute < piece.end)
+internal fn DayPlan.start_day<Value: Owned>(
+  self,
+  rules: [Rule<Value>],
+  index: Size,
+  minute: Int,
+) -> DayNumber {
+  proved require is_top_replacer(rules, @day, @replacing) and @has_minute(minute)
+  proved require covers(rules, index, minute)
+  claim result == day_started(rules, index, minute)
+
+  rule = rules[index]
+  clock = minute.floor_mod(minutes_per_day)
+  is_replaced = @replacing is some(top) and rule.rank < rules[top].rank
+  started_today = not is_replaced
+    and rule.spans.any(span => span.start <= clock < span.start + span.minutes)
+    and rule.applies_on(Date.from_day_number(@day))
   if started_today { @day } else { @day - 1 }
 }
 

@@ -11,7 +11,7 @@ import ./clock_times { day_of, last_minute }
 import ./day_plan { DayPlan }
 import ./days
 import ./easter
-import ./ranking { outranks, replaces, winner_at }
+import ./ranking { day_started, outranks, replaces, stands_in, winner_at }
 import ./substitutes
 
 pub type LocalMinute = clock_times.LocalMinute
@@ -95,6 +95,18 @@ pub fn Schedule.at(self, minute: LocalMinute) -> Lookup<Value> {
     }
   }
 
+  // A span goes by the day that it started on, and a replaced day by itself.
+  spec ruling_day = if winner is some(index) {
+    day_started(@rules, index, minute.number)
+  } else {
+    today
+  }
+
+  claim match result.rule {
+    some(rule) => stands_in(rule, ruling_day, result.stands_in_for)
+    none => result.stands_in_for is none
+  }
+
   day = day_of(minute.number)
   plan = DayPlan(@rules, day)
   if plan.winner(@rules, minute.number) is some(index) {
@@ -102,7 +114,7 @@ pub fn Schedule.at(self, minute: LocalMinute) -> Lookup<Value> {
     stands_in_for = if rule.substitutes is none {
       none
     } else {
-      rule.holiday_made_up_on(plan.start_day(index, minute.number))
+      rule.holiday_made_up_on(plan.start_day(@rules, index, minute.number))
     }
 
     return Lookup { value: rule.value, rule, is_default: false, stands_in_for }

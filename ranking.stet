@@ -41,6 +41,8 @@ internal inline fn Rule.applies_on(self, date: Date) -> Bool {
 
 // Returns the holiday that this day is the rule's substitute for, if any.
 internal fn Rule.holiday_made_up_on(self, day: DayNumber) -> Date? {
+  claim stands_in(self, day, result)
+
   substitutes = try @substitutes
   Date.from_day_number(try substitutes.holiday_for(@holidays(), day))
 }
@@ -65,6 +67,19 @@ pub fn replacing_rule<Value: Owned>(rules: [Rule<Value>], date: Date) -> Size? {
 pub spec fn is_for<Value: Owned>(rule: Rule<Value>, day: Int) -> Bool {
   substitutes = rule.substitutes else return rule.holidays().has(day)
   substitutes.observes(rule.holidays(), day)
+}
+
+// `day` is the rule's substitute for this holiday.
+pub spec fn makes_up<Value: Owned>(rule: Rule<Value>, holiday: Int, day: Int) -> Bool {
+  rule.substitutes is some(substitutes) and substitutes.makes_up(rule.holidays(), holiday, day)
+}
+
+// `date` is the holiday that this day is the substitute for, or none if there isn't one.
+pub spec fn stands_in<Value: Owned>(rule: Rule<Value>, day: Int, date: Date?) -> Bool {
+  match date {
+    some(holiday) => makes_up(rule, time.epoch_day(holiday), day)
+    none => every holiday: Int { not makes_up(rule, holiday, day) }
+  }
 }
 
 pub spec fn replaces<Value: Owned>(rule: Rule<Value>, day: Int) -> Bool {
@@ -100,6 +115,12 @@ pub spec fn covers<Value: Owned>(rules: [Rule<Value>], index: Int, minute: Int) 
   day = minute.floor_div(1440)
   (is_in_force(rules, index, day) and reaches(rules[index], day, minute))
     or (is_in_force(rules, index, day - 1) and reaches(rules[index], day - 1, minute))
+}
+
+// The later of the days on which a rule that covers this minute started a span that does so.
+pub spec fn day_started<Value: Owned>(rules: [Rule<Value>], index: Int, minute: Int) -> Int {
+  day = minute.floor_div(1440)
+  if is_in_force(rules, index, day) and reaches(rules[index], day, minute) { day } else { day - 1 }
 }
 
 pub spec fn outranks<Value: Owned>(rules: [Rule<Value>], a: Int, b: Int) -> Bool {
