@@ -5,9 +5,12 @@
 // whose guards need claims: an importer's release checks those files without them, and would fail.
 must not panic
 
+import time { DayNumber }
+
 import ./clock_times { LocalMinute, Period }
 import ./hours { Schedule, alike }
-import ./ranking { Rule, covers, is_for, is_in_force, reaches, replaces, winner_at }
+import ./ranking { Rule, covers, is_for, is_in_force, makes_up, reaches, replaces, winner_at }
+import ./substitutes { some_free_day_is_nearest }
 
 // A generic function or law is proved for the types that it's used with, so these use them all.
 pub fn use_with_ints(schedule: Schedule<Int>, period: Period) { use_every_call(schedule, period) }
@@ -38,11 +41,19 @@ fn use_every_call<Value: Owned + Copy + Equal>(schedule: Schedule<Value>, period
   proof stretches_agree_with_lookups(schedule, period, period.start)
   for rule in schedule.rules {
     // A law is proved for all arguments, so any will do.
+    proof use_substitute_laws(rule)
     proof use_exception_laws(
       Addition { before: schedule, exception: rule, position: 0, after: schedule },
       period.start,
     )
   }
+}
+
+proof fn use_substitute_laws<Value: Owned>(rule: Rule<Value>) {
+  no_holiday_is_lost(rule, 0)
+  no_holiday_is_doubled(rule, (0, 0), (0, 0))
+  substitute_is_a_new_day_off(rule, 0, 0)
+  no_free_day_is_passed_over(rule, 0, 0)
 }
 
 proof fn use_exception_laws<Value: Owned + Copy + Equal>(
@@ -67,6 +78,58 @@ pub proof fn stretches_agree_with_lookups<Value: Owned + Copy + Equal>(
       alike(schedule.at(minute).value, stretch.value)
     }
   }
+}
+
+// The next four laws are about the harm that substitutes must never do.
+pub proof fn no_holiday_is_lost<Value: Owned>(rule: Rule<Value>, holiday: Int) {
+  claim if is_holiday(rule, holiday) {
+    is_for(rule, holiday) or any day: Int { makes_up(rule, holiday, day) and is_for(rule, day) }
+  }
+}
+
+// Each pair is a holiday and its substitute. No holiday has two, and no two holidays share one.
+pub proof fn no_holiday_is_doubled<Value: Owned>(rule: Rule<Value>, a: (Int, Int), b: (Int, Int)) {
+  claim if makes_up(rule, a.0, a.1) and makes_up(rule, b.0, b.1) { (a.0 == b.0) == (a.1 == b.1) }
+}
+
+// Only a holiday on the weekend is made up, and never on a day that was off already, or a week
+// away.
+pub proof fn substitute_is_a_new_day_off<Value: Owned>(rule: Rule<Value>, holiday: Int, day: Int) {
+  claim if makes_up(rule, holiday, day) {
+    is_holiday(rule, holiday)
+      and is_weekend(rule, holiday)
+      and not is_holiday(rule, day)
+      and not is_weekend(rule, day)
+      and (day - holiday).abs() < 7
+  }
+}
+
+// If a holiday's search comes to a day that the rule leaves unused, it has found a nearer one.
+pub proof fn no_free_day_is_passed_over<Value: Owned>(
+  rule: Rule<Value>,
+  holiday: Int,
+  unused: DayNumber,
+) {
+  claim if is_holiday(rule, holiday)
+      and rule.substitutes is some(substitutes)
+      and substitutes.comes_to(holiday, unused)
+      and not is_for(rule, unused) {
+    any day in min(holiday, unused) + 1..max(holiday, unused) { makes_up(rule, holiday, day) }
+  }
+
+  if is_holiday(rule, holiday) and rule.substitutes is some(substitutes) {
+    some_free_day_is_nearest(substitutes, rule.holidays(), holiday, (unused - holiday).abs())
+    prove if substitutes.comes_to(holiday, unused) and not is_for(rule, unused) {
+      substitutes.is_free(rule.holidays(), holiday, unused)
+    }
+  }
+}
+
+spec fn is_holiday<Value: Owned>(rule: Rule<Value>, day: Int) -> Bool { rule.holidays().has(day) }
+
+spec fn is_weekend<Value: Owned>(rule: Rule<Value>, day: Int) -> Bool {
+  rule.substitutes is some(substitutes)
+    and any weekday in substitutes.earlier + substitutes.later { weekday.falls_on(day) }
 }
 
 // The laws below are about the harm that adding one exception must never do, wherever it's listed.

@@ -29,7 +29,7 @@ pub data Rule<Value: Owned> {
   value: Value,
 }
 
-fn Rule.holidays(self) -> Holidays { Holidays { days: @days, more_days: @more_days } }
+internal fn Rule.holidays(self) -> Holidays { Holidays { days: @days, more_days: @more_days } }
 
 // A walk asks this of every rule on every day, so a plain rule mustn't pay for further calls.
 internal inline fn Rule.applies_on(self, date: Date) -> Bool {

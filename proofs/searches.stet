@@ -96,3 +96,23 @@ proof fn only_rivals_matter(
     rivals_share_their_days(substitutes, holiday, rival, shared, day)
   }
 }
+
+// If any day within this distance is free, one of them is the nearest.
+pub proof fn some_free_day_is_nearest(
+  substitutes: Substitutes,
+  holidays: Holidays,
+  holiday: Int,
+  distance: Int,
+) {
+  require holidays.has(holiday)
+  decreases max(distance, 0)
+  claim (every day: Int {
+    (day - holiday).abs() > distance or not substitutes.is_free(holidays, holiday, day)
+  }) or any day: Int { substitutes.makes_up(holidays, holiday, day) }
+
+  if distance > 0 {
+    some_free_day_is_nearest(substitutes, holidays, holiday, distance - 1)
+    unfold substitutes.makes_up(holidays, holiday, holiday + distance)
+    unfold substitutes.makes_up(holidays, holiday, holiday - distance)
+  }
+}
