@@ -1,7 +1,8 @@
-// What an importer saved before there were moving holidays still has to open.
+// What an importer saved before there were moving holidays still has to open, and those can be
+// saved too.
 import bytes { Bytes }
 import codec
-import hours { DateRange, Days, Rule, Schedule, Season }
+import hours { DateRange, Days, Rule, Schedule, Season, Substitutes }
 import json { Json }
 
 import ./samples { bar_with }
@@ -40,4 +41,28 @@ test "old JSON is read as it was saved, and written back the same" {
 
 test "old bytes are read as they were saved" {
   expect bytes.try_decode<Saved>(try codec.from_hex(old_bytes)) == old_schedule()
+}
+
+fn moving_schedule() -> Saved {
+  var saved = old_schedule()
+  edit rule = saved.schedule.rules[1]
+  rule.more_days = [Days { easter: [:orthodox], shift: -366 }]
+  rule.substitutes = Substitutes { earlier: [:saturday], later: [:sunday], observed: :instead }
+  saved
+}
+
+test "moving holidays are read as they were saved" {
+  expect json.decode_strict<Saved>(json.encode(moving_schedule())) == moving_schedule()
+  expect bytes.try_decode<Saved>(bytes.encode(moving_schedule())) == moving_schedule()
+}
+
+test "JSON with too large a shift or an impossible weekend is refused" {
+  (good, bad) = each(
+    ("-366", "-367"),
+    ("-366", "367"),
+    (`["sunday"]`, `["saturday"]`),
+    (`["sunday"]`, `["sunday","monday","tuesday","wednesday","thursday","friday"]`),
+  )
+
+  expect json.try_decode<Saved>(json.encode(moving_schedule()).replace(good, bad)) is none
 }
