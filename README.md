@@ -76,6 +76,11 @@ convert it first: `wall = my_zone.to_local(Clock.now())`, then `LocalMinute.of(w
   20:00-02:00 whole, and replacing Saturday leaves it whole. To end it at midnight, give Saturday's
   rule a span that covers those hours, such as `Span.all_day()`.
 
+Watch out for two mistakes, since neither is refused:
+- **"9:00-5:00" is a 20-hour night,** which ends at 05:00 the next day. Write "09:00-17:00".
+- **A replacing rule hides nothing of its own rank.** A holiday at the rank of your weekly hours
+  leaves them open, so give it a higher one.
+
 ## Choosing days
 A date has to match an item of each list that's given. An empty list matches no day.
 
@@ -119,6 +124,55 @@ When the rule that a lookup names is there by a substitute, `stands_in_for` is t
 after any shift. Otherwise it's none. A span goes by the day it started on, and if the rule's spans
 from two days both cover the minute, the later day counts.
 
+### England's holidays
+```stet
+import scope/hours { Days, LocalMinute, Period, Rule, Schedule, Season, Span, Substitutes }
+
+fn main() {
+  may = Season.parse("05-01", "05-31")
+  august = Season.parse("08-01", "08-31")
+  office = Schedule<Text> {
+    default: "closed",
+    rules: [
+      Rule {
+        name: "weekdays",
+        rank: 0,
+        days: Days { weekdays: [:monday, :tuesday, :wednesday, :thursday, :friday] },
+        spans: [Span.parse("09:00-17:00")],
+        value: "open",
+      },
+      Rule {
+        name: "bank holiday",
+        rank: 1,
+        effect: :replace,
+        days: Days { seasons: [Season.parse("01-01", "01-01")] },
+        more_days: [
+          Days { easter: [:western], shift: -2 },  // Good Friday
+          Days { easter: [:western], shift: 1 },  // Easter Monday
+          Days { monthly: [:nth(1, :monday), :last(:monday)], seasons: [may] },
+          Days { monthly: [:last(:monday)], seasons: [august] },
+          Days { seasons: [Season.parse("12-25", "12-26")] },
+        ],
+        substitutes: Substitutes { later: [:saturday, :sunday], observed: :instead },
+        spans: [],
+        value: "closed",
+      },
+    ],
+  }
+
+  found = office.at(LocalMinute.parse("2027-12-28 10:00"))
+  if found.stands_in_for is some(holiday) {
+    Console.print("{found.value}, in place of {holiday}")  // closed, in place of 2027-12-26
+  }
+
+  year = Period.parse("2027-01-01 00:00", "2028-01-01 00:00")
+  for total in office.totals(year) { Console.print("{total.value}: {total.minutes} minutes") }
+}
+```
+
+In 2027 the rule's days are 01-01, 03-26, 03-29, 05-03, 05-31, 08-30, 12-27 and 12-28, and the office
+is open for 121,440 minutes. A century's totals take about 50 ms.
+
 ## Floats
 Values are compared with `==`, so 0.0 and -0.0 are one value. A NaN isn't equal even to itself, so it,
 or a record that holds one, counts as a value that only its own rule has, and likewise for the
@@ -127,10 +181,14 @@ other. For "off" or "no value", use an optional or a variant.
 
 ## What's proved
 For any rules, each of the four calls comes to an end without a panic, and then:
-- A rule is for just the dates that its weekdays, monthly days, seasons and dates name, as "Choosing
-  days" describes.
+- A rule's holidays are just the dates that its choices give, with their Easters and shifts, as
+  "Choosing days" describes. Its days are just what "Substitutes" makes of those, with every holiday
+  since the year 0 choosing in turn.
+- Each holiday is the rule's day, or has a substitute that is. It has at most one, on the nearest
+  free day, and no two of one rule share a day. It has one whenever its search comes to a free day.
 - A lookup gives the value and the rule that "Which rule wins" describes. Where no span covers the
-  minute, it names the highest rule that replaced the day, and the later one in a tie.
+  minute, it names the highest rule that replaced the day, and the later one in a tie. It gives a
+  date that it stands in for just when "Substitutes" says to, and it's the right one.
 - A period's stretches cover it exactly, each agrees with a lookup at every minute inside it, and
   neighbors have different values.
 - The next change is the first minute with another value, and none within the horizon is missed.
@@ -147,7 +205,8 @@ Wherever in the list you add an exception (proved.stet):
 
 A date and a time convert to the right `LocalMinute` and back, and `plus_minutes` moves one by just
 that many. `Period.new` and `DateRange.parse` accept just the periods, and the ranges of real dates,
-that don't run backward, and keep the ends that they were given.
+that don't run backward, and keep the ends that they were given. `Substitutes.new` refuses just a
+weekday that's named both ways and a weekend of seven days, and otherwise keeps what it was given.
 
 ### Where the proofs stop
 - They're checked for five types of value: Int, Text, F64, a variant with a payload, and a record of
@@ -159,21 +218,28 @@ that don't run backward, and keep the ends that they were given.
   missed, and that its totals add up to its minutes. But a "change" may lead to another rule's NaN.
   That each such rule has just one total, with its own minutes and in order, is only tested.
 - The lengths of months and the numbering of days are those of Stet's `time`, whose claims are assumed.
+- Easter is proved equal to a second formula, by epacts. That those are the churches' dates is only
+  tested, against ten known dates, and against a third formula in every year.
 
 ## What's checked at run time
 If you build a `Span`, `Period`, `DateRange`, `MonthDay`, `MonthlyDay` or `LocalMinute` from its
 fields, one that's out of range or runs backward panics there, unless the compiler has refused it.
-The `parse` functions and `Period.new` fail with an `InvalidInput` instead.
+So does a `Days` with too large a shift, or a `Substitutes` with an impossible weekend. The `parse`
+functions, `Period.new` and `Substitutes.new` fail with an `InvalidInput` instead, and `Shift.of`
+returns none.
 
 ## What's only tested
 - Reading times, periods, spans and seasons from text, all printing, and what a refusal says.
 - `Period.minutes`, `Span.all_day` and `DateRange.day`.
-- That a program which imports the package can be released. A script tries the example above, and
+- That a program which imports the package can be released. A script tries both examples above, and
   eight other types of value.
-- How long a call takes. Two scripts walk the whole calendar, from the year 0 to 9999, one of them
-  with a NaN every day. They'd only notice a very large slowdown.
+- That a schedule can be saved as JSON or bytes, and one from before moving holidays still opens.
+- How long a call takes. Three scripts walk the whole calendar, from the year 0 to 9999, one of them
+  with a NaN every day and one with England's holidays, whose century has to take under a second.
+  They'd only notice a very large slowdown.
 
 All four calls are also compared with a slow model on generated schedules of Ints. Some last four
 days, and are compared at every minute. Others last 14 months, with a weekly pattern, a season and a
-monthly day under exceptions, and are compared at every hour. The model counts out its own calendar.
-The four-day ones are also walked with NaNs among their values.
+monthly day under exceptions that may move, and are compared at every hour. So are four weeks that are
+crowded with holidays, under any weekend. The model counts out its own calendar. The four-day ones
+are also walked with NaNs among their values.

@@ -10,10 +10,17 @@ stet new "$folder/app" tool empty
 cd "$folder/app"
 stet add "$package" scope/hours
 
-sed -n '/^```stet$/,/^```$/p' "$package/README.md" | grep -v '^```' > src/main.stet
-stet release
-out/main > printed
-diff - printed <<'END'
+# Releases the README's example with this number, and compares what it prints with standard input.
+check_example() {
+  cat > expected
+  awk -v wanted="$1" '/^```$/ { inside = 0 } inside; /^```stet$/ { inside = ++seen == wanted }' \
+    "$package/README.md" > src/main.stet
+  stet release
+  out/main > printed
+  diff expected printed
+}
+
+check_example 1 <<'END'
 open, by weekend
 closed from 2027-12-25 02:00
 2027-12-25 00:00 to 2027-12-25 02:00: open
@@ -23,6 +30,12 @@ closed from 2027-12-25 02:00
 open: 120 minutes
 closed: 1140 minutes
 lunch: 180 minutes
+END
+
+check_example 2 <<'END'
+closed, in place of 2027-12-26
+closed: 404160 minutes
+open: 121440 minutes
 END
 
 # Generic code is checked again for each type that an importer gives it, so this makes every call
