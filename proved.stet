@@ -40,8 +40,10 @@ fn use_every_call<Value: Owned + Copy + Equal>(schedule: Schedule<Value>, period
   // Nothing here needs the laws. Using one has it proved for this type of value.
   proof stretches_agree_with_lookups(schedule, period, period.start)
   for rule in schedule.rules {
-    // A law is proved for all arguments, so any will do.
+    // Pruning would remove either of these steps if it had no comment.
     proof use_substitute_laws(rule)
+
+    // A law is proved for all arguments, so any will do.
     proof use_exception_laws(
       Addition { before: schedule, exception: rule, position: 0, after: schedule },
       period.start,
@@ -50,6 +52,7 @@ fn use_every_call<Value: Owned + Copy + Equal>(schedule: Schedule<Value>, period
 }
 
 proof fn use_substitute_laws<Value: Owned>(rule: Rule<Value>) {
+  // A new law needs a line here, or it's only proved for Int.
   no_holiday_is_lost(rule, 0)
   no_holiday_is_doubled(rule, (0, 0), (0, 0))
   substitute_is_a_new_day_off(rule, 0, 0)
@@ -119,9 +122,6 @@ pub proof fn no_free_day_is_passed_over<Value: Owned>(
 
   if is_holiday(rule, holiday) and rule.substitutes is some(substitutes) {
     some_free_day_is_nearest(substitutes, rule.holidays(), holiday, (unused - holiday).abs())
-    prove if substitutes.comes_to(holiday, unused) and not is_for(rule, unused) {
-      substitutes.is_free(rule.holidays(), holiday, unused)
-    }
   }
 }
 

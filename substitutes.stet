@@ -79,6 +79,7 @@ internal fn Substitutes.holiday_for(self, holidays: Holidays, day: DayNumber) ->
 
   var taken = List<Int>()
   for number in day - max_distance..day + max_distance + 1 {
+    // The holidays that have chosen so far took the days in `taken`, and none took this one.
     invariant every earlier: Int { earlier >= number or not @makes_up(holidays, earlier, day) }
     invariant @were_taken(holidays, day, number, taken)
 

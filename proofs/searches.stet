@@ -27,21 +27,6 @@ proof fn search_is_short(substitutes: Substitutes, holiday: Int, day: Int) {
   }
 }
 
-// Two holidays that come to one workday come to all the same ones.
-proof fn rivals_share_their_days(
-  substitutes: Substitutes,
-  a: Int,
-  b: Int,
-  shared: Int,
-  other: Int,
-) {
-  claim if substitutes.comes_to(a, shared)
-      and substitutes.comes_to(b, shared)
-      and substitutes.comes_to(a, other) {
-    substitutes.comes_to(b, other)
-  }
-}
-
 proof fn substitute_is_a_candidate(
   substitutes: Substitutes,
   holidays: Holidays,
@@ -75,7 +60,8 @@ spec fn Substitutes.knows_free_days(self, holidays: Holidays, holiday: Int, take
   }
 }
 
-// No holiday outside that group can have taken a day that one of the group wants.
+// Holidays that come to one workday come to all the same ones. So only those that come to `day` can
+// have taken a day that this holiday wants.
 proof fn only_rivals_matter(
   substitutes: Substitutes,
   holidays: Holidays,
@@ -85,16 +71,6 @@ proof fn only_rivals_matter(
 ) {
   require substitutes.comes_to(holiday, day), substitutes.were_taken(holidays, day, holiday, taken)
   claim substitutes.knows_free_days(holidays, holiday, taken)
-
-  prove every rival: Int {
-    every shared: Int {
-      if substitutes.comes_to(holiday, shared) and substitutes.comes_to(rival, shared) {
-        substitutes.comes_to(rival, day)
-      }
-    }
-  } by {
-    rivals_share_their_days(substitutes, holiday, rival, shared, day)
-  }
 }
 
 // If any day within this distance is free, one of them is the nearest.
@@ -112,7 +88,5 @@ pub proof fn some_free_day_is_nearest(
 
   if distance > 0 {
     some_free_day_is_nearest(substitutes, holidays, holiday, distance - 1)
-    unfold substitutes.makes_up(holidays, holiday, holiday + distance)
-    unfold substitutes.makes_up(holidays, holiday, holiday - distance)
   }
 }
