@@ -48,12 +48,20 @@ pub data Days {
 pub inline fn Days.includes(self, date: Date) -> Bool {
   claim result == @names(date)
 
-  shift = @shift else return @picks(date)
-  date.plus_days(-shift) is some(origin) and @picks(origin)
+  if @shift is none and @easter is none { @matches_plain_lists(date) } else { @moves_to(date) }
 }
 
-inline fn Days.picks(self, date: Date) -> Bool {
-  claim result == @lists(date)
+// This is kept apart so that a choice with no Easter or shift pays for none of their arithmetic.
+fn Days.moves_to(self, date: Date) -> Bool {
+  claim result == @names(date)
+
+  picked = date.plus_days(-(@shift else 0)) else return false
+  @matches_plain_lists(picked)
+    and (if @easter is some(feasts) { feasts.any(feast => feast.includes(picked)) } else { true })
+}
+
+inline fn Days.matches_plain_lists(self, date: Date) -> Bool {
+  claim result == Days { ..self, easter: none }.lists(date)
 
   (if @dates is some(ranges) { ranges.any(range => range.includes(date)) } else { true })
     and (if @seasons is some(seasons) {
@@ -63,7 +71,6 @@ inline fn Days.picks(self, date: Date) -> Bool {
     })
     and (if @weekdays is some(weekdays) { weekdays.any(day => day.includes(date)) } else { true })
     and (if @monthly is some(days) { days.any(day => day.includes(date)) } else { true })
-    and (if @easter is some(feasts) { feasts.any(feast => feast.includes(date)) } else { true })
 }
 
 fn Weekday.includes(self, date: Date) -> Bool {

@@ -2,7 +2,6 @@
 
 must only panic explicitly
 
-import hint
 import time { Date }
 
 // Western Easter is by the Gregorian reckoning. Orthodox Easter is by the Julian one, and is given
@@ -12,8 +11,6 @@ pub type Easter = western | orthodox
 pub fn Easter.includes(self, date: Date) -> Bool {
   claim result == @names(date)
 
-  // If this were inlined, part of it would be worked out each day even where no rule names Easter.
-  hint.no_inline()
   date.weekday() == 7 and 1 <= date.day_number() - @full_moon(date.year) <= 7
 }
 
