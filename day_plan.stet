@@ -27,7 +27,8 @@ spec fn holds(pieces: [Piece], index: Int, minute: Int) -> Bool {
 
 pub spec fn DayPlan.has_minute(self, minute: Int) -> Bool { minute.floor_div(1440) == @day }
 
-// The plan's pieces cover just what the rules do, at each minute of its day.
+// The plan's pieces cover just what the rules do, at each minute of its day. After that, they cover
+// just what's left of the day's own spans.
 pub spec fn DayPlan.follows<Value: Owned>(self, rules: [Rule<Value>]) -> Bool {
   (every piece in @pieces { piece.rule < rules.size })
     and every minute in @day * 1440..(@day + 1) * 1440 {
@@ -35,6 +36,18 @@ pub spec fn DayPlan.follows<Value: Owned>(self, rules: [Rule<Value>]) -> Bool {
         holds(@pieces, index, minute) == covers(rules, index, minute)
       }
     }
+    and @has_the_night(rules)
+}
+
+spec fn DayPlan.has_the_night<Value: Owned>(self, rules: [Rule<Value>]) -> Bool {
+  opaque
+  every index: Int {
+    every minute: Int {
+      minute < (@day + 1) * 1440
+        or holds(@pieces, index, minute)
+          == (is_in_force(rules, index, @day) and reaches(rules[index], @day, minute))
+    }
+  }
 }
 
 pub fn DayPlan.new<Value: Owned>(rules: [Rule<Value>], day: DayNumber) -> DayPlan {
@@ -45,6 +58,16 @@ pub fn DayPlan.new<Value: Owned>(rules: [Rule<Value>], day: DayNumber) -> DayPla
   if DayNumber.of(day - 1) is some(day_before) { _ = add_pieces(edit pieces, rules, day_before) }
   replacing = add_pieces(edit pieces, rules, day)
   DayPlan { day, replacing, pieces }
+}
+
+// Makes this the next day's plan, without laying out the present day's spans again.
+internal fn DayPlan.advance<Value: Owned>(edit self, rules: [Rule<Value>], next_day: DayNumber) {
+  proved require @follows(rules) and next_day == @day + 1
+  claim @day == next_day and @follows(rules)
+
+  @pieces.retain(piece => piece.end > next_day * minutes_per_day)
+  @replacing = add_pieces(edit @pieces, rules, next_day)
+  @day = next_day
 }
 
 // Adds the spans that start on this day, apart from those that are replaced. Returns the position

@@ -344,7 +344,9 @@ fn Schedule.winner_by_plan(self, edit plan: DayPlan, minute: MinuteNumber) -> Si
   claim plan.follows(@rules) and plan.has_minute(minute)
   claim result == winner_at(@rules, minute)
 
-  if plan.day != day_of(minute) { plan = DayPlan(@rules, day_of(minute)) }
+  day = day_of(minute)
+  if day == plan.day + 1 { plan.advance(@rules, day) }
+  if day != plan.day { plan = DayPlan(@rules, day) }
   plan.winner(@rules, minute)
 }
 
