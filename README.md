@@ -60,7 +60,7 @@ Spans and periods include their start and not their end. The `parse` functions f
 
 For each day that it walks through, a call looks at every rule and every range of dates, and its
 time grows with the square of that day's spans. `totals` also compares a value with those it has
-found so far. Walking a year takes about 35 ms with 96 spans a day, and 6 s with 1,440.
+found so far. Walking a year takes about 10 ms with 96 spans a day, and 2 s with 1,440.
 
 Times are on the wall clock, with no zone, so every day has 1,440 minutes. To ask about the present,
 convert it first: `wall = my_zone.to_local(Clock.now())`, then `LocalMinute.of(wall.date, wall.time)`.
@@ -171,7 +171,7 @@ fn main() {
 ```
 
 In 2027 the rule's days are 01-01, 03-26, 03-29, 05-03, 05-31, 08-30, 12-27 and 12-28, and the office
-is open for 121,440 minutes. A century's totals take about 50 ms.
+is open for 121,440 minutes. A century's totals take about 30 ms.
 
 ## Floats
 Values are compared with `==`, so 0.0 and -0.0 are one value. A NaN isn't equal even to itself, so it,

@@ -33,20 +33,23 @@ fn office() -> Schedule<Text> {
   Schedule { default: "closed", rules: [weekdays, holidays] }
 }
 
-fn open_minutes(start: Str, end: Str) -> Int {
-  totals = office().totals(Period.parse(start, end))
-  totals.filter(total => total.value == "open").sum(total => total.minutes)
+fn open_minutes(period: Period) -> Int {
+  office().totals(period).filter(total => total.value == "open").sum(total => total.minutes)
 }
 
 fn main() -> u8 {
   started = Clock.monotonic()
-  century = open_minutes("2000-01-01 00:00", "2100-01-01 00:00")
+  in_century = open_minutes(Period.parse("2000-01-01 00:00", "2100-01-01 00:00"))
   elapsed = Clock.monotonic() - started
-  calendar = open_minutes("0000-01-01 00:00", "9999-12-31 23:59")
+
+  calendar = Period.parse("0000-01-01 00:00", "9999-12-31 23:59")
+  found = (in_century, open_minutes(calendar), office().stretches(calendar).size)
+  never_open = Schedule { ..office(), rules: [office().rules[1]] }
+  change = never_open.next_change(calendar.start, calendar.minutes() * 1m)
 
   // The century is 5,217 weeks and then Saturday to Thursday. The calendar is 521,775 weeks.
-  is_right =
-    century == (5_217 * 5 + 4 - 100 * 8) * 480 and calendar == (521_775 * 5 - 10_000 * 8) * 480
-  Log.line("open for {century} minutes of a century, found in {elapsed}, and {calendar} in all")
-  if is_right and elapsed < 1s { 0 } else { 1 }
+  open_days = 521_775 * 5 - 10_000 * 8
+  expected = ((5_217 * 5 + 4 - 100 * 8) * 480, open_days * 480, 2 * open_days + 1)
+  Log.line("got {found} and a change: {change is not none}, and the century took {elapsed}")
+  if found == expected and change is none and elapsed < 1s { 0 } else { 1 }
 }
