@@ -1,9 +1,9 @@
 # Notes
 
 ## Open questions about the spec
-- **Does "programs work unchanged" cover one that takes a record apart without `..`?** It can't.
-  `Days`, `Rule` and `Lookup` have new fields, so a pattern that lists all the old ones, such as
-  `Lookup { value, rule, is_default }`, has to end with `..`. The compiler says where.
+- **Is a night listed whole in the hours of the day that it started on?** It is, by rule 2. So a
+  bar's Friday has 20:00 to Saturday 02:00, and its Saturday doesn't begin with 00:00 to 02:00. The
+  ticket has no such case, and the stretches of a date, which it starts from, are cut at midnight.
 
 ## Rules that must always hold
 1. I get the value of the highest-ranked rule that covers the minute, or my default if none does.
@@ -20,7 +20,12 @@
    no two of one rule share a day.
 10. A minute has the same value whichever call asks, and wherever the period begins or ends.
 11. My programs and saved schedules that use no Easter, shift, further choice or substitute work
-    unchanged, with the same answers, and no slower.
+    unchanged, with the same answers, and no slower. But a program that takes a record apart by
+    naming every field may have to allow for new ones, by ending the pattern with `..`.
+12. A day's hours never contradict a lookup: every minute of an entry has that entry's value.
+13. Over the hours of all dates, no minute is listed twice, and none is missing unless its value is
+    the default. They stop at 9999-12-31 23:59, as a period does.
+14. Every call but the one for a day's hours gives the answers that it did before, and is no slower.
 
 ## Other rules
 - A span lasts from one minute to 24 hours. An end that isn't after its start is on the next day, so
@@ -62,3 +67,9 @@
 - When a lookup's rule is there by a substitute, the lookup gives the holiday that it stands in for,
   which is the date after any shift. A span goes by the day it started on, and if spans from two
   days both cover the minute, the later day counts. A span that a higher rule dropped covers nothing.
+- A day's hours are in order of time, and no entry is empty. Time with the default's value is left
+  out, even where a rule gives it. Hours of one day that touch and have the same value are one entry.
+- A minute is in the hours of the day on which its winning span started, or the later day if that
+  rule has two such spans. So hours of two days are never joined, and what's left of a night after
+  an interruption stays with its day, even if it starts after midnight.
+- A rule's NaN is listed in a day's hours even if the default is a NaN too.
