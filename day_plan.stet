@@ -158,16 +158,12 @@ internal fn DayPlan.start_day<Value: Owned>(
   index: Size,
   minute: Int,
 ) -> DayNumber {
-  proved require is_top_replacer(rules, @day, @replacing) and @has_minute(minute)
-  proved require covers(rules, index, minute)
+  proved require @follows(rules) and @has_minute(minute) and covers(rules, index, minute)
   claim result == day_started(rules, index, minute)
 
-  rule = rules[index]
-  clock = minute.floor_mod(minutes_per_day)
-  is_replaced = @replacing is some(top) and rule.rank < rules[top].rank
-  started_today = not is_replaced
-    and rule.spans.any(span => span.start <= clock < span.start + span.minutes)
-    and rule.applies_on(Date.from_day_number(@day))
+  midnight = @day * minutes_per_day
+  started_today =
+    @pieces.any(piece => piece.rule == index and midnight <= piece.start <= minute < piece.end)
   if started_today { @day } else { @day - 1 }
 }
 
