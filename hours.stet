@@ -5,9 +5,9 @@ pub module
 
 part proofs/walks
 
-import time { Date }
+import time { Date, DayNumber }
 
-import ./clock_times { day_of, last_minute }
+import ./clock_times { day_of, last_minute, minutes_per_day }
 import ./day_plan { DayPlan }
 import ./days
 import ./easter
@@ -203,6 +203,42 @@ pub spec fn Schedule.agrees_with(self, stretch: Stretch<Value>) -> Bool {
   }
 }
 
+// Returns a date's hours in order of time, leaving out those with the default's value. A span that
+// runs past midnight is listed under the day that it started on, and not under the next.
+pub fn Schedule.hours_on(self, date: Date) -> List<Stretch<Value>> {
+  day = date.day_number()
+
+  // The day's spans have all ended by the end of the next.
+  limit = min((day + 2) * minutes_per_day, last_minute)
+  var entries = List<Stretch<Value>>()
+  var start = day * minutes_per_day, plan = DayPlan(@rules, day)
+
+  // The rule that's listed for the minute before `start`.
+  var previous: Size? = none
+  while start < limit {
+    listed = @listed_rule(edit plan, day, start)
+    end = LocalMinute { number: min(plan.next_edge(start), limit) }
+    if listed is some(index) {
+      value = @rules[index].value
+
+      // While one rule goes on there's no new entry, even if its value is a NaN.
+      if previous is some(other) and (other == index or @rules[other].value == value) {
+        entries[entries.size - 1].period.end = end
+      } else {
+        entries.push(Stretch {
+          period: Period { start: LocalMinute { number: start }, end },
+          value,
+        })
+      }
+    }
+
+    previous = listed
+    start = end.number
+  }
+
+  entries
+}
+
 pub data Total<Value: Owned> { value: Value, minutes: Int }
 
 // Counts a period's minutes under each value that occurs in it, in order of first appearance.
@@ -336,6 +372,15 @@ fn Schedule.stretch_end(self, edit plan: DayPlan, start: MinuteNumber, limit: In
   }
 
   limit
+}
+
+// Returns the position of the rule that wins this minute, if the minute is among this day's hours.
+fn Schedule.listed_rule(self, edit plan: DayPlan, day: DayNumber, minute: MinuteNumber) -> Size? {
+  proved require plan.follows(@rules)
+
+  index = try @winner_by_plan(edit plan, minute)
+  if @rules[index].value == @default { return none }
+  if plan.start_day(@rules, index, minute) == day { index } else { none }
 }
 
 // Moves the plan to this minute's day if it's for another, so that a walk plans each day once.

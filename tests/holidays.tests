@@ -5,6 +5,9 @@ import hours {
 }
 import sim
 import tasks
+import time { Date }
+
+import ./samples { sign }
 
 // Open from Monday to Friday, apart from these rules.
 fn office(holidays: [Rule<Text>]) -> Schedule<Text> {
@@ -128,6 +131,24 @@ test "England's holidays in 2027" {
     == ["01-01", "03-26", "03-29", "05-03", "05-31", "08-30", "12-27", "12-28"]
   expect totals(office([england()]), "2027-01-01 00:00", "2028-01-01 00:00")
     == ["closed 404160", "open 121440"]
+}
+
+test "England's holidays and their substitutes have no hours" {
+  schedule = office([england()])
+  for date in ["2027-03-26", "2027-12-27", "2027-12-28"] {
+    expect schedule.hours_on(try Date.parse(date)).is_empty()
+  }
+
+  expect sign(schedule, "2027-12-29") == ["open 09:00 to 17:00"]
+
+  year = DateRange.parse("2027-01-01", "2027-12-31")
+  entries = year.first.through(year.last).flat_map(date => schedule.hours_on(date))
+  expect entries.size == 253 and entries.sum(entry => entry.period.minutes()) == 121_440
+}
+
+test "a substitute's night is in its hours, and not in its holiday's" {
+  expect sign(bar(:instead), "2027-07-04") == ["open 20:00 to 2027-07-05 02:00"]
+  expect sign(bar(:instead), "2027-07-05") == ["party 22:00 to 2027-07-06 04:00"]
 }
 
 test "a substitute passes another holiday, and may be in another year" {

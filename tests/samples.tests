@@ -1,5 +1,6 @@
 // Schedules that several test files use. January 8, 2027 is a Friday.
 import hours { DateRange, Days, Effect, Observance, Rule, Schedule, Span, Substitutes, Weekday }
+import time { Date }
 
 // A bar that opens on Friday and Saturday nights.
 pub fn bar() -> Schedule<Text> {
@@ -30,6 +31,15 @@ pub fn bar_with(exceptions: [Rule<Text>]) -> Schedule<Text> {
   var schedule = bar()
   schedule.rules.extend(exceptions)
   schedule
+}
+
+// Prints a date's hours. A time has its date only if that's another.
+pub fn sign<Value: Owned + Copy + Equal + Shown>(
+  schedule: Schedule<Value>,
+  date: Str,
+) -> List<Text> {
+  entries = schedule.hours_on(Date.parse(date) else panic("a test names a real date"))
+  entries.map(entry => "{entry.value} {entry.period}".replace("{date} ", ""))
 }
 
 pub type Way = stays | earlier | later

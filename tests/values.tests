@@ -1,6 +1,8 @@
 // Values of other types than Int and Text, and the places where a float's `==` is odd.
 import hours { Days, LocalMinute, Period, Rule, Schedule, Span }
 
+import ./samples { sign }
+
 data Setting { degrees: F64, runs_fan: Bool }
 
 type Room = free | booked(guests: Int)
@@ -93,4 +95,13 @@ test "a night whose setting holds a NaN is one stretch, and all such nights have
   change = try schedule.next_change(LocalMinute.parse("2027-01-08 23:00"), 24h)
   expect change.at == LocalMinute.parse("2027-01-09 06:00")
   expect lengths(schedule) == [360, 960, 480, 960, 120] and counts(schedule) == [960, 1920]
+}
+
+test "a day's hours have each rule's NaN as one entry, and never the default's" {
+  schedule = daily(nan(), [("23:00-01:00", 18.0), ("20:00-22:00", nan()), ("22:00-02:00", nan())])
+  expect sign(schedule, "2027-01-08") == ["NaN 20:00 to 22:00", "NaN 22:00 to 2027-01-09 02:00"]
+}
+
+test "a day's hours leave out either zero if the default is the other" {
+  expect sign(daily(0.0, [("06:00-07:00", -0.0)]), "2027-01-08").is_empty()
 }
