@@ -93,6 +93,32 @@ test "totals are the model's counts" (world: World, a: Offset, b: Offset) {
   world.painting().compare_totals(start, end)
 }
 
+test "a day's hours are the model's runs of what began on it" (world: World) {
+  world.painting().compare_hours(0)
+}
+
+// This doesn't use the model, or ask which day a minute belongs to.
+test "all the days' hours list each minute once, unless a lookup gives the default" (world: World) {
+  schedule = world.schedule()
+  var listed = List.filled(minute_count + 1440, List<Int>())
+  for day in 0..day_count {
+    for entry in schedule.hours_on(world.minute(day * 1440).date()) {
+      start = entry.period.start.number - world.minute(0).number
+      for edit values in listed[start..start + entry.period.minutes()] { values.push(entry.value) }
+    }
+  }
+
+  for offset, values in listed {
+    // Hours stop before the calendar's last minute, which is the one with none after it.
+    if world.minute(0).plus_minutes(offset + 1) is none {
+      expect values.is_empty()
+    } else {
+      found = schedule.at(world.minute(offset)).value
+      expect values == [found].filter(value => value != schedule.default)
+    }
+  }
+}
+
 // Keeps a schedule's rules, and makes each new value from a rule's position and its old value. The
 // default's position is -1.
 fn with_values<Value: Owned + Copy + Equal>(
@@ -129,4 +155,8 @@ test "a NaN acts like a value that only its own rule has" (world: World, a: Offs
     == ints.totals(period).map(total => (total.minutes, max(total.value, 0)))
   expect floats.next_change(period.start, period.minutes() * 1m)?.at
     == ints.next_change(period.start, period.minutes() * 1m)?.at
+
+  date = period.start.date()
+  expect floats.hours_on(date).map(entry => (entry.period, entry.value.to_int() else 0))
+    == ints.hours_on(date).map(entry => (entry.period, max(entry.value, 0)))
 }

@@ -5,7 +5,8 @@ import time { Date }
 
 import ./calendar { Role }
 
-data Cell { value: Int, rule: Size?, is_default: Bool, stands_in_for: Date? }
+// `began` is the day on which the span that shows in the cell started.
+data Cell { value: Int, rule: Size?, is_default: Bool, stands_in_for: Date?, began: Int? = none }
 
 // `first` is a midnight. Every span has to start and end at the edge of a cell.
 pub type Painting {
@@ -54,7 +55,13 @@ pub fn paint(
     for span in rules[index].spans {
       start = day * per_day + span.start / cell_minutes
       for edit cell in cells[start..min(start + span.minutes / cell_minutes, cells.size)] {
-        cell = Cell { value: rules[index].value, rule: index, is_default: false, stands_in_for }
+        cell = Cell {
+          value: rules[index].value,
+          rule: index,
+          is_default: false,
+          stands_in_for,
+          began: day,
+        }
       }
     }
   }
@@ -102,4 +109,30 @@ pub fn Painting.compare_totals(self, start: Int, end: Int) {
   totals = @schedule.totals(Period(@start_of(start), @start_of(end)))
   expect totals.map(total => (total.value, total.minutes))
     == counts.map((value, cells) => (value, cells * @cell_minutes))
+}
+
+// Compares each day's hours from this one on. The last day painted is left out, since its night
+// isn't, unless the calendar ends there.
+pub fn Painting.compare_hours(self, first_day: Int) {
+  per_day = 1440 / @cell_minutes
+  day_count = @cells.size / per_day
+  last = LocalMinute.parse("9999-12-31 23:59")
+  for day in first_day..day_count {
+    date = @start_of(day * per_day).date()
+    if day == day_count - 1 and date != last.date() { return }
+
+    var expected = List<(Period, Int)>(), offset = day * per_day
+    shown = @cells[offset..min(offset + 2 * per_day, @cells.size)].map(cell => {
+      if cell.began == day and cell.value != @schedule.default { some(cell.value) } else { none }
+    })
+
+    for run in shown.chunks_by(value => value) {
+      start = @start_of(offset)
+      end = start.plus_minutes(run.size * @cell_minutes) else last
+      if run[0] is some(value) and start != end { expected.push((Period(start, end), value)) }
+      offset += run.size
+    }
+
+    expect @schedule.hours_on(date).map(entry => (entry.period, entry.value)) == expected
+  }
 }

@@ -127,3 +127,7 @@ test "walks follow patterns under exceptions" (world: World, a: HourOffset, b: H
     painting.compare_totals(start, end)
   }
 }
+
+test "each day's hours follow patterns under exceptions" (world: World) {
+  world.painting().compare_hours(first_hour / 24)
+}

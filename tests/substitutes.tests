@@ -49,7 +49,7 @@ fn RuleSketch.rule(self, name: Str, days: [CalendarDay]) -> Rule<Int> {
   }
 }
 
-test "all four calls follow holidays that compete for substitutes" (
+test "all five calls follow holidays that compete for substitutes" (
   place: Place,
   sketches: [RuleSketch; 2],
   a: HourOffset,
@@ -77,6 +77,7 @@ test "all four calls follow holidays that compete for substitutes" (
   )
 
   painting.compare_lookups(0, painted * 24)
+  painting.compare_hours(0)
   for (start, end) in [(min(a, b), max(a, b)), (0, painted * 24 - 1)] {
     painting.compare_stretches(start, end)
     painting.compare_next_change(start, end)
