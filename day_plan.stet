@@ -21,31 +21,27 @@ pub type DayPlan {
   pieces: List<Piece>,
 }
 
-spec fn holds(pieces: [Piece], index: Int, minute: Int) -> Bool {
-  any piece in pieces { piece.rule == index and piece.start <= minute < piece.end }
+// One of the rule's pieces starts on this day, and has this minute in it.
+spec fn holds(pieces: [Piece], index: Int, day: Int, minute: Int) -> Bool {
+  any piece in pieces {
+    piece.rule == index and piece.start.floor_div(1440) == day and piece.start <= minute < piece.end
+  }
 }
 
 pub spec fn DayPlan.has_minute(self, minute: Int) -> Bool { minute.floor_div(1440) == @day }
 
-// The plan's pieces cover just what the rules do, at each minute of its day. After that, they cover
-// just what's left of the day's own spans.
+// From the start of the plan's day, its pieces cover just what the spans of that day and the day
+// before do, each under the day that it started on.
 pub spec fn DayPlan.follows<Value: Owned>(self, rules: [Rule<Value>]) -> Bool {
-  (every piece in @pieces { piece.rule < rules.size })
-    and every minute in @day * 1440..(@day + 1) * 1440 {
-      every index in 0..rules.size {
-        holds(@pieces, index, minute) == covers(rules, index, minute)
+  (every piece in @pieces { piece.rule < rules.size }) and every index: Int {
+    every day: Int {
+      every minute: Int {
+        minute < @day * 1440
+          or holds(@pieces, index, day, minute)
+            == (day <= @day
+              and is_in_force(rules, index, day)
+              and reaches(rules[index], day, minute))
       }
-    }
-    and @has_the_night(rules)
-}
-
-spec fn DayPlan.has_the_night<Value: Owned>(self, rules: [Rule<Value>]) -> Bool {
-  opaque
-  every index: Int {
-    every minute: Int {
-      minute < (@day + 1) * 1440
-        or holds(@pieces, index, minute)
-          == (is_in_force(rules, index, @day) and reaches(rules[index], @day, minute))
     }
   }
 }
@@ -81,10 +77,14 @@ fn add_pieces<Value: Owned>(
   claim is_top_replacer(rules, day, result)
   claim every piece in pieces { piece.rule < rules.size }
   claim every other: Int {
-    every minute: Int {
-      holds(pieces, other, minute)
-        == (holds(old pieces, other, minute)
-          or (is_in_force(rules, other, day) and reaches(rules[other], day, minute)))
+    every began: Int {
+      every minute: Int {
+        holds(pieces, other, began, minute)
+          == (holds(old pieces, other, began, minute)
+            or (began == day
+              and is_in_force(rules, other, day)
+              and reaches(rules[other], day, minute)))
+      }
     }
   }
 
@@ -92,12 +92,15 @@ fn add_pieces<Value: Owned>(
   replacing = replacing_rule(rules, date)
   for index, rule in rules {
     invariant every other: Int {
-      every minute: Int {
-        holds(pieces, other, minute)
-          == (holds(old pieces, other, minute)
-            or (other < index
-              and is_in_force(rules, other, day)
-              and reaches(rules[other], day, minute)))
+      every began: Int {
+        every minute: Int {
+          holds(pieces, other, began, minute)
+            == (holds(old pieces, other, began, minute)
+              or (other < index
+                and began == day
+                and is_in_force(rules, other, day)
+                and reaches(rules[other], day, minute)))
+        }
       }
     }
 
@@ -109,12 +112,14 @@ fn add_pieces<Value: Owned>(
     spec before = pieces
     for done, span in rule.spans {
       invariant every other: Int {
-        every minute: Int {
-          holds(pieces, other, minute)
-            == (holds(before, other, minute)
-              or (other == index and any earlier in rule.spans[..done] {
-                earlier.start <= minute - day * 1440 < earlier.start + earlier.minutes
-              }))
+        every began: Int {
+          every minute: Int {
+            holds(pieces, other, began, minute)
+              == (holds(before, other, began, minute)
+                or (other == index and began == day and any earlier in rule.spans[..done] {
+                  earlier.start <= minute - day * 1440 < earlier.start + earlier.minutes
+                }))
+          }
         }
       }
 
@@ -133,7 +138,7 @@ internal fn DayPlan.winner<Value: Owned>(self, rules: [Rule<Value>], minute: Int
 
   var best: Size? = none
   for done, piece in @pieces {
-    invariant if best is some(top) { top < rules.size and holds(@pieces, top, minute) }
+    invariant if best is some(top) { top < rules.size and covers(rules, top, minute) }
     invariant every seen in @pieces[..done] {
       if seen.start <= minute < seen.end {
         best is some(top) and (top == seen.rule or outranks(rules, top, seen.rule))
@@ -145,6 +150,8 @@ internal fn DayPlan.winner<Value: Owned>(self, rules: [Rule<Value>], minute: Int
       continue
     }
 
+    // The piece is a span of a rule that's in force on the day that it starts.
+    prove holds(@pieces, piece.rule, piece.start.floor_div(1440), minute)
     best = piece.rule
   }
 
@@ -161,6 +168,8 @@ internal fn DayPlan.start_day<Value: Owned>(
   proved require @follows(rules) and @has_minute(minute) and covers(rules, index, minute)
   claim result == day_started(rules, index, minute)
 
+  // The span that started today, if there is one, is among the pieces.
+  proof pieces_tell_the_span(self, rules, index, minute)
   midnight = @day * minutes_per_day
   started_today =
     @pieces.any(piece => piece.rule == index and midnight <= piece.start <= minute < piece.end)
@@ -198,4 +207,40 @@ pub proof fn steady_minutes_share_a_winner<Value: Owned>(
 ) {
   require plan.follows(rules) and plan.is_steady(a, b)
   claim winner_at(rules, a) == winner_at(rules, b)
+
+  prove every index in 0..rules.size { covers(rules, index, a) == covers(rules, index, b) } by {
+    // Each rule covers both minutes or neither.
+    steady_minutes_share_a_span(plan, rules, index, a, b)
+  }
+}
+
+pub proof fn steady_minutes_share_a_span<Value: Owned>(
+  plan: DayPlan,
+  rules: [Rule<Value>],
+  index: Int,
+  a: Int,
+  b: Int,
+) {
+  require plan.follows(rules) and plan.is_steady(a, b)
+  claim covers(rules, index, a) == covers(rules, index, b)
+  claim day_started(rules, index, a) == day_started(rules, index, b)
+
+  // A rule's pieces settle both answers, and the two minutes are in the same ones.
+  pieces_tell_the_span(plan, rules, index, a)
+  pieces_tell_the_span(plan, rules, index, b)
+}
+
+proof fn pieces_tell_the_span<Value: Owned>(
+  plan: DayPlan,
+  rules: [Rule<Value>],
+  index: Int,
+  minute: Int,
+) {
+  spec started_today = holds(plan.pieces, index, plan.day, minute)
+
+  require plan.follows(rules) and plan.has_minute(minute)
+
+  claim covers(rules, index, minute)
+    == (started_today or holds(plan.pieces, index, plan.day - 1, minute))
+  claim day_started(rules, index, minute) == if started_today { plan.day } else { plan.day - 1 }
 }

@@ -206,6 +206,15 @@ pub spec fn Schedule.agrees_with(self, stretch: Stretch<Value>) -> Bool {
 // Returns a date's hours in order of time, leaving out those with the default's value. A span that
 // runs past midnight is listed under the day that it started on, and not under the next.
 pub fn Schedule.hours_on(self, date: Date) -> List<Stretch<Value>> {
+  claim terminates
+  claim every minute: Int {
+    is_inside(result, minute) == @is_in_hours(time.epoch_day(date), minute)
+  }
+
+  claim every entry in result { @agrees_with(entry) and entry.value != @default }
+  claim are_in_order(result)
+  claim @are_joined(result)
+
   day = date.day_number()
 
   // The day's spans have all ended by the end of the next.
@@ -216,8 +225,32 @@ pub fn Schedule.hours_on(self, date: Date) -> List<Stretch<Value>> {
   // The rule that's listed for the minute before `start`.
   var previous: Size? = none
   while start < limit {
+    decreases limit - start
+
+    // The claims hold for the minutes that have been walked.
+    invariant day * 1440 <= start <= limit and plan.follows(@rules)
+    invariant every minute: Int {
+      is_inside(entries, minute) == (minute < start and @is_in_hours(day, minute))
+    }
+
+    invariant every entry in entries { entry.period.end.number <= start }
+    invariant every entry in entries { @agrees_with(entry) and entry.value != @default }
+    invariant are_in_order(entries)
+    invariant @are_joined(entries)
+    invariant match previous {
+      some(other) => winner_at(@rules, start - 1) == other
+        and entries.last() is some(last)
+        and last.period.end.number == start
+        and alike(@rules[other].value, last.value)
+      none => every entry in entries { entry.period.end.number < start }
+    }
+
     listed = @listed_rule(edit plan, day, start)
     end = LocalMinute { number: min(plan.next_edge(start), limit) }
+
+    // Nothing starts or ends before `end`, so those minutes are listed just as `start` is.
+    proof winner_is_steady(self, plan, start, end.number)
+    proof listing_is_steady(self, plan, day, start, end.number)
     if listed is some(index) {
       value = @rules[index].value
 
@@ -237,6 +270,38 @@ pub fn Schedule.hours_on(self, date: Date) -> List<Stretch<Value>> {
   }
 
   entries
+}
+
+// The minute is among this day's hours: its winning span started on that day, and doesn't give the
+// default's value. The calendar's last minute is in no period, and so in no day's hours.
+pub spec fn Schedule.is_in_hours(self, day: Int, minute: Int) -> Bool {
+  minute < last_minute
+    and winner_at(@rules, minute) is some(index)
+    and @rules[index].value != @default
+    and day_started(@rules, index, minute) == day
+}
+
+pub spec fn is_inside<Value: Owned>(entries: [Stretch<Value>], minute: Int) -> Bool {
+  any entry in entries {
+    entry.period.start.number <= minute < entry.period.end.number
+  }
+}
+
+// No entry is empty, and each has ended when any later one starts.
+pub spec fn are_in_order<Value: Owned>(entries: [Stretch<Value>]) -> Bool {
+  every j, entry in entries {
+    entry.period.start.number < entry.period.end.number
+      and every i in 0..j { entries[i].period.end.number <= entry.period.start.number }
+  }
+}
+
+// Two entries only touch where another rule takes over with another value.
+pub spec fn Schedule.are_joined(self, entries: [Stretch<Value>]) -> Bool {
+  every i in 1..entries.size {
+    if entries[i - 1].period.end == entries[i].period.start {
+      entries[i - 1].value != entries[i].value and @is_handover(entries[i].period.start.number)
+    }
+  }
 }
 
 pub data Total<Value: Owned> { value: Value, minutes: Int }
@@ -376,7 +441,9 @@ fn Schedule.stretch_end(self, edit plan: DayPlan, start: MinuteNumber, limit: In
 
 // Returns the position of the rule that wins this minute, if the minute is among this day's hours.
 fn Schedule.listed_rule(self, edit plan: DayPlan, day: DayNumber, minute: MinuteNumber) -> Size? {
-  proved require plan.follows(@rules)
+  proved require plan.follows(@rules) and minute < last_minute
+  claim plan.follows(@rules) and plan.has_minute(minute)
+  claim result == if @is_in_hours(day, minute) { winner_at(@rules, minute) } else { none }
 
   index = try @winner_by_plan(edit plan, minute)
   if @rules[index].value == @default { return none }

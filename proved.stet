@@ -36,6 +36,7 @@ fn use_every_call<Value: Owned + Copy + Equal>(schedule: Schedule<Value>, period
   _ = schedule.next_change(period.start, 24h)
   _ = schedule.stretches(period)
   _ = schedule.totals(period)
+  _ = schedule.hours_on(period.start.date())
 
   // Nothing here needs the laws. Using one has it proved for this type of value.
   proof stretches_agree_with_lookups(schedule, period, period.start)

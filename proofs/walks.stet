@@ -17,6 +17,26 @@ proof fn winner_is_steady<Value: Owned + Copy + Equal>(
   }
 }
 
+proof fn listing_is_steady<Value: Owned + Copy + Equal>(
+  schedule: Schedule<Value>,
+  plan: DayPlan,
+  day: Int,
+  start: Int,
+  end: Int,
+) {
+  require plan.follows(schedule.rules), every minute in start..end { plan.is_steady(start, minute) }
+  require end <= last_minute
+  claim every minute in start..end {
+    schedule.is_in_hours(day, minute) == schedule.is_in_hours(day, start)
+  } by {
+    // The same span wins both minutes.
+    day_plan.steady_minutes_share_a_winner(plan, schedule.rules, start, minute)
+    if winner_at(schedule.rules, start) is some(index) {
+      day_plan.steady_minutes_share_a_span(plan, schedule.rules, index, start, minute)
+    }
+  }
+}
+
 proof fn stretch_counts_under_its_value<Value: Owned + Copy + Equal>(
   schedule: Schedule<Value>,
   value: Value,
