@@ -5,10 +5,10 @@
 // whose guards need claims: an importer's release checks those files without them, and would fail.
 must not panic
 
-import time { DayNumber }
+import time { Date, DayNumber }
 
-import ./clock_times { LocalMinute, Period }
-import ./hours { Schedule, alike }
+import ./clock_times { LocalMinute, Period, last_minute }
+import ./hours { Schedule, Stretch, alike, is_inside }
 import ./ranking { Rule, covers, is_for, is_in_force, makes_up, reaches, replaces, winner_at }
 import ./substitutes { some_free_day_is_nearest }
 
@@ -40,6 +40,9 @@ fn use_every_call<Value: Owned + Copy + Equal>(schedule: Schedule<Value>, period
 
   // Nothing here needs the laws. Using one has it proved for this type of value.
   proof stretches_agree_with_lookups(schedule, period, period.start)
+
+  // This too has its laws proved for this type, with any arguments.
+  proof use_hours_laws(schedule, period.start.date(), period.start)
   for rule in schedule.rules {
     // Pruning would remove either of these steps if it had no comment.
     proof use_substitute_laws(rule)
@@ -50,6 +53,18 @@ fn use_every_call<Value: Owned + Copy + Equal>(schedule: Schedule<Value>, period
       period.start,
     )
   }
+}
+
+proof fn use_hours_laws<Value: Owned + Copy + Equal>(
+  schedule: Schedule<Value>,
+  date: Date,
+  minute: LocalMinute,
+) {
+  // A new law needs a line here, or it's only proved for Int.
+  hours_agree_with_lookups(schedule, date, minute)
+  no_minute_is_listed_twice(schedule, date, date, 0)
+  no_minute_is_missing(schedule, minute)
+  closed_day_has_no_hours(schedule, date)
 }
 
 proof fn use_substitute_laws<Value: Owned>(rule: Rule<Value>) {
@@ -82,6 +97,59 @@ pub proof fn stretches_agree_with_lookups<Value: Owned + Copy + Equal>(
       alike(schedule.at(minute).value, stretch.value)
     }
   }
+}
+
+// The next four laws are about the harm that a sign must never do.
+pub proof fn hours_agree_with_lookups<Value: Owned + Copy + Equal>(
+  schedule: Schedule<Value>,
+  date: Date,
+  minute: LocalMinute,
+) {
+  claim every entry in schedule.hours_on(date) {
+    if includes(entry, minute.number) { alike(schedule.at(minute).value, entry.value) }
+  }
+}
+
+// Two entries that have one minute are the same entry of the same date.
+pub proof fn no_minute_is_listed_twice<Value: Owned + Copy + Equal>(
+  schedule: Schedule<Value>,
+  a: Date,
+  b: Date,
+  minute: Int,
+) {
+  claim every i, first in schedule.hours_on(a) {
+    every j, second in schedule.hours_on(b) {
+      if includes(first, minute) and includes(second, minute) { a == b and i == j }
+    }
+  }
+}
+
+// A minute is listed under its own date or the one before, unless it has the default's value.
+pub proof fn no_minute_is_missing<Value: Owned + Copy + Equal>(
+  schedule: Schedule<Value>,
+  minute: LocalMinute,
+) {
+  claim if minute.number < last_minute and not alike(schedule.at(minute).value, schedule.default) {
+    is_inside(schedule.hours_on(minute.date()), minute.number)
+      or (minute.date().plus_days(-1) is some(day_before)
+        and is_inside(schedule.hours_on(day_before), minute.number))
+  }
+}
+
+// The end of the night before never makes a closed day look open.
+pub proof fn closed_day_has_no_hours<Value: Owned + Copy + Equal>(
+  schedule: Schedule<Value>,
+  date: Date,
+) {
+  spec is_closed = every index, rule in schedule.rules {
+    rule.spans.is_empty() or not is_in_force(schedule.rules, index, time.epoch_day(date))
+  }
+
+  claim if is_closed { schedule.hours_on(date).is_empty() }
+}
+
+spec fn includes<Value: Owned>(entry: Stretch<Value>, minute: Int) -> Bool {
+  entry.period.start.number <= minute < entry.period.end.number
 }
 
 // The next four laws are about the harm that substitutes must never do.
