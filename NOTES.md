@@ -68,7 +68,7 @@
   which is the date after any shift. A span goes by the day it started on, and if spans from two
   days both cover the minute, the later day counts. A span that a higher rule dropped covers nothing.
 - A day's hours are in order of time, and no entry is empty. Time with the default's value is left
-  out, even where a rule gives it. Hours of one day that touch and have the same value are one entry.
+  out, even where a rule gives it. Hours of one day that touch and have one value are one entry.
 - A minute is in the hours of the day on which its winning span started, or the later day if that
   rule has two such spans. So hours of two days are never joined, and what's left of a night after
   an interruption stays with its day, even if it starts after midnight.

@@ -46,7 +46,7 @@ fn main() {
 }
 ```
 
-demo/main.stet is a longer example, with a season and a last Friday.
+demo/main.stet is a longer example, with a season, a last Friday and a sign.
 
 | Call | What it returns |
 |-|-|
@@ -54,13 +54,15 @@ demo/main.stet is a longer example, with a season and a last Friday.
 | `next_change(after, horizon)` | The first later minute with another value, and that value. It's none if there isn't one up to and including the horizon. |
 | `stretches(period)` | The fewest stretches with one value each, in order. |
 | `totals(period)` | The minutes under each value that occurs, in order of first appearance. |
+| `hours_on(date)` | That day's hours, as stretches in order of time, without the default's. |
 
 Spans and periods include their start and not their end. The `parse` functions fail with an
 `InvalidInput` that says what was expected.
 
 For each day that it walks through, a call looks at every rule and every range of dates, and its
 time grows with the square of that day's spans. `totals` also compares a value with those it has
-found so far. Walking a year takes about 10 ms with 96 spans a day, and 2 s with 1,440.
+found so far. `hours_on` walks two days. Walking a year takes about 10 ms with 96 spans a day, and
+2 s with 1,440.
 
 Times are on the wall clock, with no zone, so every day has 1,440 minutes. To ask about the present,
 convert it first: `wall = my_zone.to_local(Clock.now())`, then `LocalMinute.of(wall.date, wall.time)`.
@@ -173,14 +175,81 @@ fn main() {
 In 2027 the rule's days are 01-01, 03-26, 03-29, 05-03, 05-31, 08-30, 12-27 and 12-28, and the office
 is open for 121,440 minutes. A century's totals take about 30 ms.
 
+## A day's hours
+`hours_on` takes any `time.Date`, and returns entries that are each a `Stretch`, and never empty.
+- Time with the default's value is left out, even where a rule gives it. A closed day has no entries.
+- A day's hours that touch and have one value are one entry, even if they come from different rules.
+- A night is listed under the day that it started on. Friday's 20:00-02:00 is one entry of Friday's,
+  which ends on Saturday, and Saturday doesn't list it again. So an entry can last over 24 hours.
+- Where two days' spans overlap, a minute goes to the day of the one that wins, or to the later day
+  if both are one rule's. If Saturday interrupts Friday's night, what's left is still Friday's.
+- Hours stop at 9999-12-31 23:59, as a period does.
+
+### A week's sign
+```stet
+import scope/hours { DateRange, Days, LocalMinute, Rule, Schedule, Span }
+import zone
+
+fn clock(minute: LocalMinute) -> Text {
+  zone.format("%H:%M", minute.date().at(minute.time_of_day()))
+}
+
+fn main() {
+  shop = Schedule<Text> {
+    default: "closed",
+    rules: [
+      Rule {
+        name: "weekdays",
+        rank: 0,
+        days: Days { weekdays: [:monday, :tuesday, :wednesday, :thursday, :friday] },
+        spans: [Span.parse("09:00-17:00")],
+        value: "open",
+      },
+      Rule {
+        name: "lunch",
+        rank: 1,
+        days: Days { weekdays: [:wednesday] },
+        spans: [Span.parse("12:00-13:00")],
+        value: "closed",
+      },
+      Rule {
+        name: "late night",
+        rank: 0,
+        days: Days { weekdays: [:friday] },
+        spans: [Span.parse("17:00-01:00")],
+        value: "open",
+      },
+    ],
+  }
+
+  week = DateRange.parse("2027-01-04", "2027-01-10")
+  for date in week.first.through(week.last) {
+    entries = shop.hours_on(date)
+    times = entries.map(entry => "{clock(entry.period.start)}-{clock(entry.period.end)}")
+    weekday = zone.format("%A", date.start_of_day())
+    Console.print("{weekday} {if times.is_empty() { "closed" } else { times.join(", ") }}")
+  }
+}
+```
+```
+Monday 09:00-17:00
+Tuesday 09:00-17:00
+Wednesday 09:00-12:00, 13:00-17:00
+Thursday 09:00-17:00
+Friday 09:00-01:00
+Saturday closed
+Sunday closed
+```
+
 ## Floats
 Values are compared with `==`, so 0.0 and -0.0 are one value. A NaN isn't equal even to itself, so it,
 or a record that holds one, counts as a value that only its own rule has, and likewise for the
 default. The NaNs of two rules get a total each, and it's a change when one takes over from the
-other. For "off" or "no value", use an optional or a variant.
+other. A day's hours list a rule's NaN even if the default is one too. For "off" or "no value", use
+an optional or a variant.
 
 ## What's proved
-For any rules, each of the four calls comes to an end without a panic, and then:
+For any rules, each of the five calls comes to an end without a panic, and then:
 - A rule's holidays are just the dates that its choices give, with their Easters and shifts, as
   "Choosing days" describes. Its days are just what "Substitutes" makes of those, with every holiday
   since the year 0 choosing in turn.
@@ -196,6 +265,11 @@ For any rules, each of the four calls comes to an end without a panic, and then:
   order of first appearance, and add up to the period's length.
 - A change or a new stretch only comes where another rule, or the default, takes over. There's at
   most one more total than there are rules.
+- A day's hours have just the minutes that "A day's hours" gives it, in order. No entry is empty or
+  has the default's value, each agrees with a lookup at every minute inside it, and two that touch
+  have different values.
+- Over all dates, no minute is listed twice. None before 9999-12-31 23:59 is missing, unless it has
+  the default's value. A day on which no span starts has no hours, whatever the night before does.
 
 Wherever in the list you add an exception (proved.stet):
 - No value changes beyond its own days and the day after each, or for an overlay, outside its spans.
@@ -210,13 +284,14 @@ weekday that's named both ways and a weekend of seven days, and otherwise keeps 
 
 ### Where the proofs stop
 - They're checked for five types of value: Int, Text, F64, a variant with a payload, and a record of
-  floats, a Bool and a Text. The four calls are also checked for the demo's variant. Your own type
+  floats, a Bool and a Text. The five calls are also checked for the demo's variant. Your own type
   runs the same code, but isn't proved here, and one with its own `equals` may behave otherwise.
-- In your program, the four calls keep some run-time checks of indexes and sums, so code under
+- In your program, the five calls keep some run-time checks of indexes and sums, so code under
   `must not panic` can't call them. Write `claim never panics` on your function instead.
-- For a value with a NaN, it's still proved that stretches agree with lookups, that no change is
-  missed, and that its totals add up to its minutes. But a "change" may lead to another rule's NaN.
-  That each such rule has just one total, with its own minutes and in order, is only tested.
+- For a value with a NaN, it's still proved that stretches and entries agree with lookups, that no
+  change is missed, and that its totals add up to its minutes. But a "change" may lead to another
+  rule's NaN. That each such rule has just one total, with its own minutes and in order, is only
+  tested. So is that two rules' NaNs never share an entry.
 - The lengths of months and the numbering of days are those of Stet's `time`, whose claims are assumed.
 - Easter is proved equal to a second formula, by epacts. That those are the churches' dates is only
   tested, against ten known dates, and against a third formula in every year.
@@ -231,14 +306,14 @@ returns none.
 ## What's only tested
 - Reading times, periods, spans and seasons from text, all printing, and what a refusal says.
 - `Period.minutes`, `Span.all_day` and `DateRange.day`.
-- That a program which imports the package can be released. A script tries both examples above, and
-  eight other types of value.
+- That a program which imports the package can be released. A script tries the three examples above,
+  and eight other types of value.
 - That a schedule can be saved as JSON or bytes, and one from before moving holidays still opens.
 - How long a call takes. Three scripts walk the whole calendar, from the year 0 to 9999, one of them
   with a NaN every day and one with England's holidays, whose century has to take under a second.
-  They'd only notice a very large slowdown.
+  That one also asks for every date's hours. They'd only notice a very large slowdown.
 
-All four calls are also compared with a slow model on generated schedules of Ints. Some last four
+All five calls are also compared with a slow model on generated schedules of Ints. Some last four
 days, and are compared at every minute. Others last 14 months, with a weekly pattern, a season and a
 monthly day under exceptions that may move, and are compared at every hour. So are four weeks that are
 crowded with holidays, under any weekend. The model counts out its own calendar. The four-day ones

@@ -71,6 +71,12 @@ fn main() {
     Console.print("{stretch.period}  {stretch.value}")
   }
 
+  Console.print("\nThe sign for Christmas:")
+  christmas = DateRange.parse("2027-12-23", "2027-12-26")
+  for date in christmas.first.through(christmas.last) {
+    for entry in schedule.hours_on(date) { Console.print("{entry.period}  {entry.value}") }
+  }
+
   Console.print("\nDecember:")
   for total in schedule.totals(Period.parse("2027-12-01 00:00", "2028-01-01 00:00")) {
     Console.print("{total.value}: {total.minutes} minutes")

@@ -18,6 +18,11 @@ test "the demo prints the café's hours" {
     2027-12-31 23:00 to 2028-01-01 02:00  bar
     2028-01-01 02:00 to 2028-01-01 06:00  closed
 
+    The sign for Christmas:
+    2027-12-23 08:00 to 2027-12-23 18:00  cafe
+    2027-12-23 18:00 to 2027-12-24 02:00  bar
+    2027-12-26 10:00 to 2027-12-26 15:00  cafe
+
     December:
     closed: 25200 minutes
     cafe: 13800 minutes

@@ -38,6 +38,16 @@ closed: 404160 minutes
 open: 121440 minutes
 END
 
+check_example 3 <<'END'
+Monday 09:00-17:00
+Tuesday 09:00-17:00
+Wednesday 09:00-12:00, 13:00-17:00
+Thursday 09:00-17:00
+Friday 09:00-01:00
+Saturday closed
+Sunday closed
+END
+
 # Generic code is checked again for each type that an importer gives it, so this makes every call
 # with types that the package's own proofs never see.
 cat > src/main.stet <<'END'
@@ -60,6 +70,7 @@ fn use_every_call<Value: Owned + Copy + Equal>(night: Value, day: Value) {
     and schedule.next_change(period.start, 24h)?.value == some(day)
     and schedule.stretches(period).map(stretch => stretch.period.minutes()) == [540, 480, 420]
     and schedule.totals(period).map(total => total.minutes) == [960, 480]
+    and schedule.hours_on(period.start.date()).map(entry => entry.period.minutes()) == [480]
   if not is_right { panic("a call gave a wrong answer") }
 }
 
