@@ -225,8 +225,10 @@ pub proof fn steady_minutes_share_a_span<Value: Owned>(
   claim covers(rules, index, a) == covers(rules, index, b)
   claim day_started(rules, index, a) == day_started(rules, index, b)
 
-  // A rule's pieces settle both answers, and the two minutes are in the same ones.
+  // A rule's pieces settle both answers for the first minute.
   pieces_tell_the_span(plan, rules, index, a)
+
+  // They do for the second too, which is in the same ones.
   pieces_tell_the_span(plan, rules, index, b)
 }
 

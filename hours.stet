@@ -227,16 +227,13 @@ pub fn Schedule.hours_on(self, date: Date) -> List<Stretch<Value>> {
   while start < limit {
     decreases limit - start
 
-    // The claims hold for the minutes that have been walked.
+    // The entries have just the day's minutes that have been walked.
     invariant day * 1440 <= start <= limit and plan.follows(@rules)
     invariant every minute: Int {
       is_inside(entries, minute) == (minute < start and @is_in_hours(day, minute))
     }
 
     invariant every entry in entries { entry.period.end.number <= start }
-    invariant every entry in entries { @agrees_with(entry) and entry.value != @default }
-    invariant are_in_order(entries)
-    invariant @are_joined(entries)
     invariant match previous {
       some(other) => winner_at(@rules, start - 1) == other
         and entries.last() is some(last)

@@ -29,9 +29,10 @@ proof fn listing_is_steady<Value: Owned + Copy + Equal>(
   claim every minute in start..end {
     schedule.is_in_hours(day, minute) == schedule.is_in_hours(day, start)
   } by {
-    // The same span wins both minutes.
+    // The same rule wins both minutes.
     day_plan.steady_minutes_share_a_winner(plan, schedule.rules, start, minute)
     if winner_at(schedule.rules, start) is some(index) {
+      // Its span over each started on the same day.
       day_plan.steady_minutes_share_a_span(plan, schedule.rules, index, start, minute)
     }
   }
