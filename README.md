@@ -249,15 +249,15 @@ other. A day's hours list a rule's NaN even if the default is one too. For "off"
 an optional or a variant.
 
 ## What's proved
-For any rules, each of the five calls comes to an end without a panic, and then:
-- A rule's holidays are just the dates that its choices give, with their Easters and shifts, as
-  "Choosing days" describes. Its days are just what "Substitutes" makes of those, with every holiday
-  since the year 0 choosing in turn.
-- Each holiday is the rule's day, or has a substitute that is. It has at most one, on the nearest
-  free day, and no two of one rule share a day. It has one whenever its search comes to a free day.
+For any rules, each of the five calls ends without a panic, and these hold:
+- A choice of days gives just the dates that "Choosing days" describes, with its Easters and its
+  shift. A rule applies on those dates, changed only as "Substitutes" describes.
+- No holiday is lost: its rule applies on the holiday itself or on its substitute. A holiday on the
+  weekend gets one substitute, on the nearest free day, if its search comes to one. No two holidays
+  of one rule share a substitute.
 - A lookup gives the value and the rule that "Which rule wins" describes. Where no span covers the
-  minute, it names the highest rule that replaced the day, and the later one in a tie. It gives a
-  date that it stands in for just when "Substitutes" says to, and it's the right one.
+  minute, it names the highest rule that replaced the day, and the later one in a tie. Its
+  `stands_in_for` is the right holiday if that rule is there by a substitute, and none otherwise.
 - A period's stretches cover it exactly, each agrees with a lookup at every minute inside it, and
   neighbors have different values.
 - The next change is the first minute with another value, and none within the horizon is missed.
@@ -265,22 +265,24 @@ For any rules, each of the five calls comes to an end without a panic, and then:
   order of first appearance, and add up to the period's length.
 - A change or a new stretch only comes where another rule, or the default, takes over. There's at
   most one more total than there are rules.
-- A day's hours have just the minutes that "A day's hours" gives it, in order. No entry is empty or
-  has the default's value, each agrees with a lookup at every minute inside it, and two that touch
-  have different values.
+- `hours_on` lists just the minutes that "A day's hours" describes, in order. No entry is empty or
+  has the default's value, each agrees with a lookup at every minute inside it, and two of one day
+  that touch have different values.
 - Over all dates, no minute is listed twice. None before 9999-12-31 23:59 is missing, unless it has
   the default's value. A day on which no span starts has no hours, whatever the night before does.
 
 Wherever in the list you add an exception (proved.stet):
-- No value changes beyond its own days and the day after each, or for an overlay, outside its spans.
+- It changes values only on its own days and the day after each. An overlay changes them only during
+  its own spans.
 - It doesn't cut short a night that began on a day that it isn't for, except during its own spans.
 - If its rank is above all others, it applies throughout its spans. If it also replaces two days
   running and has no spans, the second has only the default.
 
 A date and a time convert to the right `LocalMinute` and back, and `plus_minutes` moves one by just
-that many. `Period.new` and `DateRange.parse` accept just the periods, and the ranges of real dates,
-that don't run backward, and keep the ends that they were given. `Substitutes.new` refuses just a
-weekday that's named both ways and a weekend of seven days, and otherwise keeps what it was given.
+that many minutes. These three keep what they're given, and refuse nothing else:
+- `Period.new` refuses a period that runs backward.
+- `DateRange.parse` refuses a range that runs backward, or text that isn't a real date.
+- `Substitutes.new` refuses a weekday that's named both ways, or a weekend of seven days.
 
 ### Where the proofs stop
 - They're checked for five types of value: Int, Text, F64, a variant with a payload, and a record of
@@ -288,10 +290,12 @@ weekday that's named both ways and a weekend of seven days, and otherwise keeps 
   runs the same code, but isn't proved here, and one with its own `equals` may behave otherwise.
 - In your program, the five calls keep some run-time checks of indexes and sums, so code under
   `must not panic` can't call them. Write `claim never panics` on your function instead.
-- For a value with a NaN, it's still proved that stretches and entries agree with lookups, that no
-  change is missed, and that its totals add up to its minutes. But a "change" may lead to another
-  rule's NaN. That each such rule has just one total, with its own minutes and in order, is only
-  tested. So is that two rules' NaNs never share an entry.
+- Each choice of days is proved, but that a rule uses its `days` and all of its `more_days` is only
+  tested.
+- The proofs can't tell one rule's NaN from another's, or from the default's. They still show that
+  stretches and entries agree with lookups, and that the NaNs' totals add up to their minutes. That
+  two such NaNs are kept apart, with a change between them and their own stretches, entries and
+  totals, is only tested. So is that a rule's NaN has just one total, in the right order.
 - The lengths of months and the numbering of days are those of Stet's `time`, whose claims are assumed.
 - Easter is proved equal to a second formula, by epacts. That those are the churches' dates is only
   tested, against ten known dates, and against a third formula in every year.
