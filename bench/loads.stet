@@ -1,8 +1,11 @@
 // Makes one call many times, and prints the sum of its answers and the microseconds that it took.
 // slow/speed.sh also builds this against the package from before moving holidays.
-import hours { DateRange, Days, LocalMinute, Period, Rule, Schedule, Span }
+import hours { DateRange, Days, LocalMinute, Period, Rule, Schedule, Season, Span, Weekday }
 
-type Call = at | next_change | stretches
+type Call = at | next_change | stretches | totals
+
+// Hourly prices, and the other ways in which a plain schedule's rules can be written.
+type Shape = prices | two_dates | seasons | monthly | nights | every_day | replacing | hidden
 
 fn into_2027(minutes: Int) -> LocalMinute { LocalMinute { number: 20_819 * 1440 + minutes } }
 
@@ -20,27 +23,61 @@ fn hourly_price(index: Size) -> Rule<Int> {
   }
 }
 
+fn Shape.rule(self, index: Size) -> Rule<Int> {
+  var rule = hourly_price(index)
+  day = index / 24
+  match self {
+    :prices | :hidden => {}
+    :two_dates => rule.days = Days { dates: [one_day(day), one_day(day + 365)] }
+    :seasons => {
+      month_and_day = "{one_day(day % 365).first}".replace("2027-", "")
+      rule.days = Days { seasons: [Season.parse(month_and_day, month_and_day)] }
+    }
+    :monthly => rule.days = Days { monthly: [:day(day % 31 + 1)] }
+    :nights => {
+      rule.days = Days { weekdays: [Weekday.all[index % 7]] }
+      rule.spans = [Span.parse("20:00-02:00")]
+    }
+    :every_day => rule.days = Days {}
+    :replacing => rule.effect = :replace
+  }
+
+  rule
+}
+
+fn Shape.schedule(self, size: Size) -> Schedule<Int> {
+  var rules = List<Rule<Int>>()
+  for index in 0..size { rules.push(@rule(index)) }
+  if self is :hidden {
+    rules.push(Rule { ..hourly_price(size), rank: 1, effect: :replace, days: Days {} })
+  }
+
+  Schedule { default: 0, rules }
+}
+
 fn Call.answer(self, schedule: Schedule<Int>, minutes: Int) -> Int {
   now = into_2027(minutes)
   match self {
     :at => schedule.at(now).value
     :next_change => schedule.next_change(now, 24h)?.value else 0
     :stretches => schedule.stretches(Period(now, into_2027(minutes + 60))).size
+    :totals => schedule.totals(Period(now, into_2027(minutes + 2 * 1440))).size
   }
 }
 
 type Usage {}
 
 Usage is Shown {
-  fn text(self) -> Text { "usage: loads RULES CALL TIMES" }
+  fn text(self) -> Text { "usage: loads SHAPE RULES CALL TIMES" }
 }
 
 fn main() {
-  [size_text, call_name, times_text] = Env.args() else fail Usage {}
+  [shape_name, size_text, call_name, times_text] = Env.args() else fail Usage {}
+  shape = Shape.from_name("{shape_name}") else fail Usage {}
   size = Size.of(size_text.to_int() else fail Usage {}) else fail Usage {}
   call = Call.from_name("{call_name}") else fail Usage {}
   times = times_text.to_int() else fail Usage {}
-  schedule = Schedule<Int> { default: 0, rules: List.filled_by(size, index => hourly_price(index)) }
+  schedule = shape.schedule(size)
 
   started = Clock.monotonic()
   var sum = 0

@@ -6,7 +6,7 @@ folder=$(mktemp -d)
 trap 'rm -rf "$folder"' EXIT
 stet build bench/loads.stet -o "$folder/loads"
 for call in at next_change stretches; do
-  echo "$call $("$folder/loads" 8760 $call 10000 | cut -d ' ' -f 1)"
+  echo "$call $("$folder/loads" prices 8760 $call 10000 | cut -d ' ' -f 1)"
 done > "$folder/sums"
 
 diff - "$folder/sums" <<'END'
