@@ -89,7 +89,8 @@ fn add_pieces<Value: Owned>(
   }
 
   date = Date.from_day_number(day)
-  replacing = replacing_rule(rules, date)
+  weekday = (day + 3).floor_mod(7) + 1  // Day -3 was a Monday.
+  replacing = replacing_rule(rules, date, weekday)
   for index, rule in rules {
     invariant every other: Int {
       every began: Int {
@@ -108,7 +109,7 @@ fn add_pieces<Value: Owned>(
 
     // In this case `replacing_rule` has already found that the rule isn't for the day.
     if replacing is none and rule.effect is :replace { continue }
-    if not rule.applies_on(date) { continue }
+    if not rule.applies_on(date, weekday) { continue }
     spec before = pieces
     for done, span in rule.spans {
       invariant every other: Int {

@@ -48,7 +48,18 @@ pub data Days {
 pub inline fn Days.includes(self, date: Date) -> Bool {
   claim result == @names(date)
 
-  if @shift is none and @easter is none { @matches_plain_lists(date) } else { @moves_to(date) }
+  @includes_with_weekday(date, () => date.weekday())
+}
+
+// A date's weekday is slow to work out, so a caller that asks many choices can supply it.
+internal inline fn Days.includes_with_weekday(self, date: Date, weekday: pure fn() -> Int) -> Bool {
+  claim if weekday() == date.weekday() { result == @names(date) }
+
+  if @shift is none and @easter is none {
+    @matches_plain_lists(date, weekday)
+  } else {
+    @moves_to(date)
+  }
 }
 
 // This is kept apart so that a choice with no Easter or shift pays for none of their arithmetic.
@@ -56,12 +67,12 @@ fn Days.moves_to(self, date: Date) -> Bool {
   claim result == @names(date)
 
   picked = date.plus_days(-(@shift else 0)) else return false
-  @matches_plain_lists(picked)
+  @matches_plain_lists(picked, () => picked.weekday())
     and (if @easter is some(feasts) { feasts.any(feast => feast.includes(picked)) } else { true })
 }
 
-inline fn Days.matches_plain_lists(self, date: Date) -> Bool {
-  claim result == Days { ..self, easter: none }.lists(date)
+inline fn Days.matches_plain_lists(self, date: Date, weekday: pure fn() -> Int) -> Bool {
+  claim if weekday() == date.weekday() { result == Days { ..self, easter: none }.lists(date) }
 
   (if @dates is some(ranges) { ranges.any(range => range.includes(date)) } else { true })
     and (if @seasons is some(seasons) {
@@ -69,14 +80,21 @@ inline fn Days.matches_plain_lists(self, date: Date) -> Bool {
     } else {
       true
     })
-    and (if @weekdays is some(weekdays) { weekdays.any(day => day.includes(date)) } else { true })
+    and (if @weekdays is some(weekdays) {
+      weekdays.any(day => day.number() == weekday())
+    } else {
+      true
+    })
     and (if @monthly is some(days) { days.any(day => day.includes(date)) } else { true })
 }
+
+// Monday is 1, as in `Date.weekday`.
+fn Weekday.number(self) -> Int { Int(self) + 1 }
 
 fn Weekday.includes(self, date: Date) -> Bool {
   claim result == @names(date)
 
-  Int(self) + 1 == date.weekday()
+  @number() == date.weekday()
 }
 
 fn MonthlyDay.includes(self, date: Date) -> Bool {
@@ -99,9 +117,10 @@ pub fn Season.parse(first: Str, last: Str) -> Season fails InvalidInput {
 fn Season.includes(self, date: Date) -> Bool {
   claim result == @names(date)
 
-  first = (@first.month, @first.day)
-  last = (@last.month, @last.day)
-  day = (date.month, date.day)
+  // Numbers are quicker to compare than pairs.
+  first = @first.month * 31 + @first.day
+  last = @last.month * 31 + @last.day
+  day = date.month * 31 + date.day
   if first <= last { first <= day and day <= last } else { first <= day or day <= last }
 }
 

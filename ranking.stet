@@ -32,8 +32,13 @@ pub data Rule<Value: Owned> {
 internal fn Rule.holidays(self) -> Holidays { Holidays { days: @days, more_days: @more_days } }
 
 // A walk asks this of every rule on every day, so a plain rule mustn't pay for further calls.
-internal inline fn Rule.applies_on(self, date: Date) -> Bool {
+internal inline fn Rule.applies_on(self, date: Date, weekday: Int) -> Bool {
+  proved require weekday == date.weekday()
   claim result == is_for(self, time.epoch_day(date))
+
+  if @substitutes is none and @more_days is none {
+    return @days.includes_with_weekday(date, () => weekday)
+  }
 
   substitutes = @substitutes else return @holidays().includes(date)
   substitutes.includes(@holidays(), date)
@@ -48,12 +53,13 @@ internal fn Rule.holiday_made_up_on(self, day: DayNumber) -> Date? {
 }
 
 // Returns the position of the highest of the rules that replace this date.
-pub fn replacing_rule<Value: Owned>(rules: [Rule<Value>], date: Date) -> Size? {
+internal fn replacing_rule<Value: Owned>(rules: [Rule<Value>], date: Date, weekday: Int) -> Size? {
+  proved require weekday == date.weekday()
   claim is_top_replacer(rules, time.epoch_day(date), result)
 
   var best: Size? = none
   for index, rule in rules {
-    if rule.effect is not :replace or not rule.applies_on(date) { continue }
+    if rule.effect is not :replace or not rule.applies_on(date, weekday) { continue }
     if best is some(other) and rule.rank < rules[other].rank { continue }
     best = index
   }
