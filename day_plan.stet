@@ -2,13 +2,13 @@
 //
 // A function with a `proved require` isn't `pub`, or each importer would have to prove it again.
 
-import time { Date, DayNumber }
+import time { DayNumber }
 
 import ./clock_times { minutes_per_day }
 import ./ranking {
-  Rule, covers, day_started, is_in_force, is_top_replacer, outranks, reaches, replacing_rule,
-  winner_at,
+  Rule, covers, day_started, is_in_force, is_top_replacer, outranks, reaches, winner_at,
 }
+import ./start_day { StartDay }
 
 // One span of one rule on one day. Its ends are minute numbers.
 type Piece { rule: Size, start: Int, end: Int }
@@ -46,14 +46,50 @@ pub spec fn DayPlan.follows<Value: Owned>(self, rules: [Rule<Value>]) -> Bool {
   }
 }
 
+// How many rules ahead a pass asks for the one that it will read.
+const prefetch_distance = 16
+
+// A large schedule doesn't fit in the cache, and reading it is most of a lookup's time. So each
+// pass over the rules serves both days. slow/speed.sh shows whether a change here costs anything.
 pub fn DayPlan.new<Value: Owned>(rules: [Rule<Value>], day: DayNumber) -> DayPlan {
   claim result.day == day and result.follows(rules)
   claim is_top_replacer(rules, day, result.replacing)
 
-  var pieces = List<Piece>()
-  if DayNumber.of(day - 1) is some(day_before) { _ = add_pieces(edit pieces, rules, day_before) }
-  replacing = add_pieces(edit pieces, rules, day)
-  DayPlan { day, replacing, pieces }
+  var pieces = List<Piece>(), today = StartDay(day)
+  var yesterday = today.previous() else {
+    replacing = add_pieces(edit pieces, rules, day)
+    return DayPlan { day, replacing, pieces }
+  }
+
+  for index, rule in rules {
+    invariant yesterday.has_noted(rules, index) and today.has_noted(rules, index)
+
+    if rule.effect is not :replace { continue }
+    rules.prefetch(index + prefetch_distance)
+    yesterday.note_replacer(rules, index)
+    today.note_replacer(rules, index)
+  }
+
+  for index in 0..rules.size {
+    invariant every other: Int {
+      every began: Int {
+        every minute: Int {
+          holds(pieces, other, began, minute)
+            == (other < index
+              and (began == day - 1 or began == day)
+              and is_in_force(rules, other, began)
+              and reaches(rules[other], began, minute))
+        }
+      }
+    }
+
+    if rules[index].rank < min(yesterday.lowest_rank, today.lowest_rank) { continue }
+    rules.prefetch(index + prefetch_distance)
+    add_spans(edit pieces, rules, index, yesterday)
+    add_spans(edit pieces, rules, index, today)
+  }
+
+  DayPlan { day, replacing: today.replacing, pieces }
 }
 
 // Makes this the next day's plan, without laying out the present day's spans again.
@@ -88,10 +124,14 @@ fn add_pieces<Value: Owned>(
     }
   }
 
-  date = Date.from_day_number(day)
-  weekday = (day + 3).floor_mod(7) + 1  // Day -3 was a Monday.
-  replacing = replacing_rule(rules, date, weekday)
+  var today = StartDay(day)
   for index, rule in rules {
+    invariant today.has_noted(rules, index)
+
+    if rule.effect is :replace { today.note_replacer(rules, index) }
+  }
+
+  for index in 0..rules.size {
     invariant every other: Int {
       every began: Int {
         every minute: Int {
@@ -105,31 +145,54 @@ fn add_pieces<Value: Owned>(
       }
     }
 
-    if replacing is some(top) and rule.rank < rules[top].rank { continue }
+    add_spans(edit pieces, rules, index, today)
+  }
 
-    // In this case `replacing_rule` has already found that the rule isn't for the day.
-    if replacing is none and rule.effect is :replace { continue }
-    if not rule.applies_on(date, weekday) { continue }
-    spec before = pieces
-    for done, span in rule.spans {
-      invariant every other: Int {
-        every began: Int {
-          every minute: Int {
-            holds(pieces, other, began, minute)
-              == (holds(before, other, began, minute)
-                or (other == index and began == day and any earlier in rule.spans[..done] {
-                  earlier.start <= minute - day * 1440 < earlier.start + earlier.minutes
-                }))
-          }
-        }
+  today.replacing
+}
+
+// Adds the spans that one rule starts on this day, if it's in force.
+inline fn add_spans<Value: Owned>(
+  edit pieces: List<Piece>,
+  rules: [Rule<Value>],
+  index: Size,
+  day: StartDay,
+) {
+  proved require index < rules.size and day.has_noted(rules, rules.size)
+  proved require every piece in pieces { piece.rule < rules.size }
+  claim every piece in pieces { piece.rule < rules.size }
+  claim every other: Int {
+    every began: Int {
+      every minute: Int {
+        holds(pieces, other, began, minute)
+          == (holds(old pieces, other, began, minute)
+            or (other == index
+              and began == day.number
+              and is_in_force(rules, index, began)
+              and reaches(rules[index], began, minute)))
       }
-
-      start = day * minutes_per_day + span.start
-      pieces.push(Piece { rule: index, start, end: start + span.minutes })
     }
   }
 
-  replacing
+  if not day.has_in_force(rules, index) { return }
+  for done, span in rules[index].spans {
+    invariant every other: Int {
+      every began: Int {
+        every minute: Int {
+          holds(pieces, other, began, minute)
+            == (holds(old pieces, other, began, minute)
+              or (other == index
+                and began == day.number
+                and any earlier in rules[index].spans[..done] {
+                  earlier.start <= minute - began * 1440 < earlier.start + earlier.minutes
+                }))
+        }
+      }
+    }
+
+    start = day.number * minutes_per_day + span.start
+    pieces.push(Piece { rule: index, start, end: start + span.minutes })
+  }
 }
 
 // Returns the position of the rule that wins this minute of the plan's day, if any covers it.

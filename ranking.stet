@@ -52,21 +52,6 @@ internal fn Rule.holiday_made_up_on(self, day: DayNumber) -> Date? {
   Date.from_day_number(try substitutes.holiday_for(@holidays(), day))
 }
 
-// Returns the position of the highest of the rules that replace this date.
-internal fn replacing_rule<Value: Owned>(rules: [Rule<Value>], date: Date, weekday: Int) -> Size? {
-  proved require weekday == date.weekday()
-  claim is_top_replacer(rules, time.epoch_day(date), result)
-
-  var best: Size? = none
-  for index, rule in rules {
-    if rule.effect is not :replace or not rule.applies_on(date, weekday) { continue }
-    if best is some(other) and rule.rank < rules[other].rank { continue }
-    best = index
-  }
-
-  best
-}
-
 // The spec functions below say what a list of rules means, and are never compiled. They name a rule
 // by its position, a day by its DayNumber and a minute by its MinuteNumber.
 

@@ -1,0 +1,81 @@
+// Finds which rules are in force on one day, a rule at a time, so that two days can share a pass
+// over the rules.
+
+import time { Date, DayNumber }
+
+import ./ranking { Rule, is_in_force, outranks, replaces }
+
+// A day on which spans may start.
+pub type StartDay {
+  pub readonly number: DayNumber,
+  pub readonly date: Date,
+  weekday: Int,
+  // The position of the highest rule that replaces the day, among those that have been noted.
+  pub readonly replacing: Size? = none,
+  // That rule's rank. Any rule below it is hidden.
+  pub readonly lowest_rank: Int = Int.min_value(),
+}
+  claim time.epoch_day(@date) == @number and @weekday == (@number + 3).floor_mod(7) + 1
+
+internal inline fn StartDay.new(number: DayNumber) -> StartDay {
+  // Day -3 is December 29, 1969, which was a Monday.
+  StartDay { number, date: Date.from_day_number(number), weekday: (number + 3).floor_mod(7) + 1 }
+}
+
+// Returns the day before, with no rules noted, or none at the calendar's start.
+internal inline fn StartDay.previous(self) -> StartDay? {
+  number = try DayNumber.of(@number - 1)
+  if @date.day == 1 { return StartDay(number) }
+
+  // Finding a date from its number is much of a small schedule's lookup.
+  date = Date { ..@date, day: @date.day - 1 }
+  StartDay { number, date, weekday: if @weekday == 1 { 7 } else { @weekday - 1 } }
+}
+
+// The day knows which of the first `count` rules replaces it.
+pub spec fn StartDay.has_noted<Value: Owned>(self, rules: [Rule<Value>], count: Int) -> Bool {
+  (match @replacing {
+    some(top) => top < count
+      and top < rules.size
+      and replaces(rules[top], @number)
+      and @lowest_rank == rules[top].rank
+    none => @lowest_rank == Int.min_value()
+  })
+    and every index, rule in rules {
+      if index < count and replaces(rule, @number) {
+        @replacing is some(top) and (top == index or outranks(rules, top, index))
+      }
+    }
+}
+
+internal inline fn StartDay.note_replacer<Value: Owned>(
+  edit self,
+  rules: [Rule<Value>],
+  index: Size,
+) {
+  proved require index < rules.size and rules[index].effect is :replace and @has_noted(rules, index)
+  claim @has_noted(rules, index + 1)
+
+  rule = rules[index]
+  if rule.rank >= @lowest_rank and rule.applies_on(@date, @weekday) {
+    @replacing = index
+    @lowest_rank = rule.rank
+  }
+}
+
+// Says whether the rule is for this day, and no higher one replaces the day.
+internal inline fn StartDay.has_in_force<Value: Owned>(
+  self,
+  rules: [Rule<Value>],
+  index: Size,
+) -> Bool {
+  proved require index < rules.size and @has_noted(rules, rules.size)
+  claim result == is_in_force(rules, index, @number)
+
+  rule = rules[index]
+  if rule.rank < @lowest_rank { return false }
+
+  // A replacing rule after the one that was found, or when none was, isn't for the day.
+  if rule.effect is :replace and not (@replacing is some(top) and index <= top) { return false }
+  rule.applies_on(@date, @weekday)
+}
