@@ -64,13 +64,14 @@ pub fn DayPlan.new<Value: Owned>(rules: [Rule<Value>], day: DayNumber) -> DayPla
   for index, rule in rules {
     invariant yesterday.has_noted(rules, index) and today.has_noted(rules, index)
 
-    if rule.effect is not :replace { continue }
+    if rule.effect is not :replace or rule.is_far_from(today.date) { continue }
     rules.prefetch(index + prefetch_distance)
     yesterday.note_replacer(rules, index)
     today.note_replacer(rules, index)
   }
 
-  for index in 0..rules.size {
+  lowest_rank = min(yesterday.lowest_rank, today.lowest_rank)
+  for index, rule in rules {
     invariant every other: Int {
       every began: Int {
         every minute: Int {
@@ -83,7 +84,9 @@ pub fn DayPlan.new<Value: Owned>(rules: [Rule<Value>], day: DayNumber) -> DayPla
       }
     }
 
-    if rules[index].rank < min(yesterday.lowest_rank, today.lowest_rank) { continue }
+    // Even reading the rank is a cache miss, so that's only done if it could hide the rule.
+    if lowest_rank > Int.min_value() and rule.rank < lowest_rank { continue }
+    if rule.is_far_from(today.date) { continue }
     rules.prefetch(index + prefetch_distance)
     add_spans(edit pieces, rules, index, yesterday)
     add_spans(edit pieces, rules, index, today)

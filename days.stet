@@ -88,6 +88,25 @@ inline fn Days.matches_plain_lists(self, date: Date, weekday: pure fn() -> Int) 
     and (if @monthly is some(days) { days.any(day => day.includes(date)) } else { true })
 }
 
+// A quick test that the choice gives no day within a week of this date. It only knows of one range
+// of dates, since a longer list would take as long to search here as in `includes`.
+internal inline fn Days.is_far_from(self, date: Date) -> Bool {
+  claim every other: Date {
+    if result and @names(other) { (time.epoch_day(other) - time.epoch_day(date)).abs() > 7 }
+  }
+
+  @dates is some([range])
+    and (position(range.last) < position(date) - week_in_positions
+      or position(date) + week_in_positions < position(range.first))
+    and @shift is none
+}
+
+// Numbers the dates as if every month had 31 days, which takes no division.
+fn position(date: Date) -> Int { (date.year * 12 + date.month) * 31 + date.day }
+
+// A week can also pass the three positions that February lacks.
+const week_in_positions = 7 + 3
+
 // Monday is 1, as in `Date.weekday`.
 fn Weekday.number(self) -> Int { Int(self) + 1 }
 

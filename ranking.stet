@@ -44,6 +44,17 @@ internal inline fn Rule.applies_on(self, date: Date, weekday: Int) -> Bool {
   substitutes.includes(@holidays(), date)
 }
 
+// A quick test that the rule is for neither this date nor the one before. No substitute is more
+// than six days from its holiday, so it doesn't read `substitutes`, which would be a further cache
+// miss.
+internal inline fn Rule.is_far_from(self, date: Date) -> Bool {
+  spec day = time.epoch_day(date)
+
+  claim if result { not is_for(self, day - 1) and not is_for(self, day) }
+
+  @more_days is none and @days.is_far_from(date)
+}
+
 // Returns the holiday that this day is the rule's substitute for, if any.
 internal fn Rule.holiday_made_up_on(self, day: DayNumber) -> Date? {
   claim stands_in(self, day, result)
