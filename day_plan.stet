@@ -88,8 +88,9 @@ pub fn DayPlan.new<Value: Owned>(rules: [Rule<Value>], day: DayNumber) -> DayPla
     if lowest_rank > Int.min_value() and rule.rank < lowest_rank { continue }
     if rule.is_far_from(today.date) { continue }
     rules.prefetch(index + prefetch_distance)
-    add_spans(edit pieces, rules, index, yesterday)
-    add_spans(edit pieces, rules, index, today)
+    (starts_yesterday, starts_today) = start_day.in_force_on_each(yesterday, today, rules, index)
+    if starts_yesterday { add_spans(edit pieces, rules, index, yesterday.number) }
+    if starts_today { add_spans(edit pieces, rules, index, day) }
   }
 
   DayPlan { day, replacing: today.replacing, pieces }
@@ -148,20 +149,20 @@ fn add_pieces<Value: Owned>(
       }
     }
 
-    add_spans(edit pieces, rules, index, today)
+    if today.has_in_force(rules, index) { add_spans(edit pieces, rules, index, day) }
   }
 
   today.replacing
 }
 
-// Adds the spans that one rule starts on this day, if it's in force.
+// Adds the spans that one rule starts on this day.
 inline fn add_spans<Value: Owned>(
   edit pieces: List<Piece>,
   rules: [Rule<Value>],
   index: Size,
-  day: StartDay,
+  day: DayNumber,
 ) {
-  proved require index < rules.size and day.has_noted(rules, rules.size)
+  proved require index < rules.size
   proved require every piece in pieces { piece.rule < rules.size }
   claim every piece in pieces { piece.rule < rules.size }
   claim every other: Int {
@@ -169,31 +170,25 @@ inline fn add_spans<Value: Owned>(
       every minute: Int {
         holds(pieces, other, began, minute)
           == (holds(old pieces, other, began, minute)
-            or (other == index
-              and began == day.number
-              and is_in_force(rules, index, began)
-              and reaches(rules[index], began, minute)))
+            or (other == index and began == day and reaches(rules[index], began, minute)))
       }
     }
   }
 
-  if not day.has_in_force(rules, index) { return }
   for done, span in rules[index].spans {
     invariant every other: Int {
       every began: Int {
         every minute: Int {
           holds(pieces, other, began, minute)
             == (holds(old pieces, other, began, minute)
-              or (other == index
-                and began == day.number
-                and any earlier in rules[index].spans[..done] {
-                  earlier.start <= minute - began * 1440 < earlier.start + earlier.minutes
-                }))
+              or (other == index and began == day and any earlier in rules[index].spans[..done] {
+                earlier.start <= minute - began * 1440 < earlier.start + earlier.minutes
+              }))
         }
       }
     }
 
-    start = day.number * minutes_per_day + span.start
+    start = day * minutes_per_day + span.start
     pieces.push(Piece { rule: index, start, end: start + span.minutes })
   }
 }

@@ -55,12 +55,10 @@ pub inline fn Days.includes(self, date: Date) -> Bool {
 internal inline fn Days.includes_with_weekday(self, date: Date, weekday: pure fn() -> Int) -> Bool {
   claim if weekday() == date.weekday() { result == @names(date) }
 
-  if @shift is none and @easter is none {
-    @matches_plain_lists(date, weekday)
-  } else {
-    @moves_to(date)
-  }
+  if @is_plain() { @matches_plain_lists(date, weekday) } else { @moves_to(date) }
 }
+
+internal inline fn Days.is_plain(self) -> Bool { @shift is none and @easter is none }
 
 // This is kept apart so that a choice with no Easter or shift pays for none of their arithmetic.
 fn Days.moves_to(self, date: Date) -> Bool {
@@ -71,7 +69,7 @@ fn Days.moves_to(self, date: Date) -> Bool {
     and (if @easter is some(feasts) { feasts.any(feast => feast.includes(picked)) } else { true })
 }
 
-inline fn Days.matches_plain_lists(self, date: Date, weekday: pure fn() -> Int) -> Bool {
+internal inline fn Days.matches_plain_lists(self, date: Date, weekday: pure fn() -> Int) -> Bool {
   claim if weekday() == date.weekday() { result == Days { ..self, easter: none }.lists(date) }
 
   (if @dates is some(ranges) { ranges.any(range => range.includes(date)) } else { true })

@@ -31,6 +31,10 @@ pub data Rule<Value: Owned> {
 
 internal fn Rule.holidays(self) -> Holidays { Holidays { days: @days, more_days: @more_days } }
 
+internal inline fn Rule.is_plain(self) -> Bool {
+  @more_days is none and @substitutes is none and @days.is_plain()
+}
+
 // A walk asks this of every rule on every day, so a plain rule mustn't pay for further calls.
 internal inline fn Rule.applies_on(self, date: Date, weekday: Int) -> Bool {
   proved require weekday == date.weekday()

@@ -79,3 +79,29 @@ internal inline fn StartDay.has_in_force<Value: Owned>(
   if rule.effect is :replace and not (@replacing is some(top) and index <= top) { return false }
   rule.applies_on(@date, @weekday)
 }
+
+// Gives `has_in_force` for two days at once.
+internal inline fn in_force_on_each<Value: Owned>(
+  a: StartDay,
+  b: StartDay,
+  rules: [Rule<Value>],
+  index: Size,
+) -> (Bool, Bool) {
+  proved require index < rules.size
+    and a.has_noted(rules, rules.size)
+    and b.has_noted(rules, rules.size)
+  claim result == (is_in_force(rules, index, a.number), is_in_force(rules, index, b.number))
+
+  // Most rules are plain overlays, and this only finds that out once.
+  rule = rules[index]
+  if rule.is_plain()
+      and rule.effect is :overlay
+      and rule.rank >= max(a.lowest_rank, b.lowest_rank) {
+    return (
+      rule.days.matches_plain_lists(a.date, () => a.weekday),
+      rule.days.matches_plain_lists(b.date, () => b.weekday),
+    )
+  }
+
+  (a.has_in_force(rules, index), b.has_in_force(rules, index))
+}
