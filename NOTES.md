@@ -1,9 +1,7 @@
 # Notes
 
 ## Open questions about the spec
-- **Is a night listed whole in the hours of the day that it started on?** It is, by rule 2. So a
-  bar's Friday has 20:00 to Saturday 02:00, and its Saturday doesn't begin with 00:00 to 02:00. The
-  ticket has no such case, and the stretches of a date, which it starts from, are cut at midnight.
+None.
 
 ## Rules that must always hold
 1. I get the value of the highest-ranked rule that covers the minute, or my default if none does.
@@ -20,12 +18,16 @@
    no two of one rule share a day.
 10. A minute has the same value whichever call asks, and wherever the period begins or ends.
 11. My programs and saved schedules that use no Easter, shift, further choice or substitute work
-    unchanged, with the same answers, and no slower. But a program that takes a record apart by
-    naming every field may have to allow for new ones, by ending the pattern with `..`.
+    unchanged, with the same answers, and large or small are no slower than before moving holidays
+    (2c1e2c8). But a program that takes a record apart by naming every field may have to allow for
+    new ones, by ending the pattern with `..`.
 12. A day's hours never contradict a lookup: every minute of an entry has that entry's value.
 13. Over the hours of all dates, no minute is listed twice, and none is missing unless its value is
     the default. They stop at 9999-12-31 23:59, as a period does.
-14. Every call but the one for a day's hours gives the answers that it did before, and is no slower.
+14. Every call gives the answers that it did before, and is no slower.
+15. What I've already saved opens with the same meaning, and any period or stretch that I save comes
+    back unchanged.
+16. No period that I read runs backward.
 
 ## Other rules
 - A span lasts from one minute to 24 hours. An end that isn't after its start is on the next day, so
@@ -48,6 +50,8 @@
   the same value.
 - A NaN, or a record that holds one, is the same value only while it comes from the same rule, or
   from the default.
+- In a choice of days, a list that's null in JSON is a list left out, which limits nothing. Only an
+  empty list matches no day. So a blank choice is every day, even beside further choices.
 - A choice of days can list Western Easter (the Gregorian reckoning), Orthodox Easter (the Julian
   one, as a Gregorian date) or both, in any year. A date has to match that list like the others.
 - A choice can be shifted by up to 366 days either way, and a larger shift is refused. Its lists pick
@@ -69,6 +73,7 @@
   days both cover the minute, the later day counts. A span that a higher rule dropped covers nothing.
 - A day's hours are in order of time, and no entry is empty. Time with the default's value is left
   out, even where a rule gives it. Hours of one day that touch and have one value are one entry.
+- A night is listed whole in the hours of the day that it started on.
 - A minute is in the hours of the day on which its winning span started, or the later day if that
   rule has two such spans. So hours of two days are never joined, and what's left of a night after
   an interruption stays with its day, even if it starts after midnight.
