@@ -241,6 +241,38 @@ Saturday closed
 Sunday closed
 ```
 
+## JSON and bytes
+A record of yours that `is Json` or `is Bytes` can hold a period. It can also hold a schedule, totals,
+a change, stretches or a day's hours, whenever their value can be written in that form.
+
+### Publishing hours
+In JSON, a period has a "start" and an "end", each a local time as text, and a stretch has a "period"
+and a "value". A value that's none is left out. Periods and stretches can also be written with no
+record around them. Reading refuses a period that runs backward, lacks an end or has an impossible
+time. An empty period is allowed.
+
+```stet
+import json
+import scope/hours { Days, Rule, Schedule, Span }
+import time { Date }
+
+fn main() {
+  night = Rule<Text> {
+    name: "Friday night",
+    rank: 0,
+    days: Days { weekdays: [:friday] },
+    spans: [Span.parse("20:00-02:00")],
+    value: "open",
+  }
+
+  bar = Schedule<Text> { default: "closed", rules: [night] }
+  Console.print(json.encode(bar.hours_on(Date { year: 2027, month: 1, day: 8 })))
+}
+```
+```
+[{"period":{"start":"2027-01-08 20:00","end":"2027-01-09 02:00"},"value":"open"}]
+```
+
 ## Floats
 Values are compared with `==`, so 0.0 and -0.0 are one value. A NaN isn't equal even to itself, so it,
 or a record that holds one, counts as a value that only its own rule has, and likewise for the

@@ -3,6 +3,8 @@
 
 must only panic explicitly
 
+import bytes { Bytes }
+import json { Json }
 import time
 
 pub const minutes_per_day = 1440
@@ -85,6 +87,9 @@ pub data Period { start: LocalMinute, end: LocalMinute } where start.number <= e
 pub Period is Shown {
   fn text(self) -> Text { "{@start} to {@end}" }
 }
+
+// It's written as its two fields, and not as it prints. A reader tests the `where`.
+pub Period is Json, Bytes
 
 pub fn Period.new(start: LocalMinute, end: LocalMinute) -> Period fails InvalidInput {
   claim succeeds == (start.number <= end.number)

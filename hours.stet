@@ -5,6 +5,8 @@ pub module
 
 part proofs/walks
 
+import bytes { Bytes }
+import json { Json }
 import time { Date, DayNumber }
 
 import ./clock_times { day_of, last_minute, minutes_per_day }
@@ -154,6 +156,9 @@ pub fn Schedule.next_change(self, after: LocalMinute, horizon: Duration) -> Chan
 
 // A period with one value throughout.
 pub data Stretch<Value: Owned> { period: Period, value: Value }
+
+pub Stretch<Value: Json> is Json
+pub Stretch<Value: Bytes<For>> is Bytes
 
 // Divides a period into the fewest stretches that have one value each, in order.
 pub fn Schedule.stretches(self, period: Period) -> List<Stretch<Value>> {

@@ -48,6 +48,10 @@ Saturday closed
 Sunday closed
 END
 
+check_example 4 <<'END'
+[{"period":{"start":"2027-01-08 20:00","end":"2027-01-09 02:00"},"value":"open"}]
+END
+
 # Generic code is checked again for each type that an importer gives it, so this makes every call
 # with types that the package's own proofs never see.
 cat > src/main.stet <<'END'
