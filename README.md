@@ -84,11 +84,13 @@ Watch out for two mistakes, since neither is refused:
   leaves them open, so give it a higher one.
 
 ## Choosing days
-A date has to match an item of each list that's given. An empty list matches no day.
+A date has to match an item of each list that's given. A list that's left out, or null in JSON,
+limits nothing. Only an empty list matches no day.
 
 | Days | Write |
 |-|-|
 | Every day | `Days {}` |
+| No day | `Days { dates: [] }` |
 | Weekends | `Days { weekdays: [:saturday, :sunday] }` |
 | Every winter, with both ends | `Days { seasons: [Season.parse("11-01", "02-29")] }` |
 | Some dates, with both ends | `Days { dates: [DateRange.parse("2027-12-24", "2027-12-26")] }` |
@@ -108,6 +110,10 @@ a number from outside, use `Shift.of(n)`, which is none if it's too large. No da
 
 A rule can list further choices in `more_days`, each with its own shift. It's then for each date that
 `days` or any of those gives, and a date that's given twice counts once.
+
+**A blank choice is every day, even beside further choices.** So a holiday with `days: Days {}` and
+its dates in `more_days` closes you all year. Put one of the holidays in `days`, or give it an empty
+list: `days: Days { dates: [] }`, which in JSON is `"days":{"dates":[]}`.
 
 ## Substitutes
 A rule's `substitutes` name the weekdays on which a holiday is made up `earlier`, and those on which
@@ -271,6 +277,46 @@ fn main() {
 ```
 ```
 [{"period":{"start":"2027-01-08 20:00","end":"2027-01-09 02:00"},"value":"open"}]
+```
+
+### Reading a schedule
+In a choice of days, **a list that's null is a list left out, which limits nothing. Only an empty list
+matches no day.** So two slips can put a holiday on every day, and close you all year with no warning:
+- **A misspelt name,** such as "date" for "dates". `json.decode` and `json.try_decode` skip a name that
+  they don't know, which leaves the list out. Read with `json.decode_strict`, which refuses it.
+- **`"dates":null` for "no dates".** Even `json.decode_strict` accepts that, so write `"dates":[]`.
+  Some programs write an empty list as null, as Go does with a nil slice.
+
+```stet
+import json { Json }
+import scope/hours { Period, Schedule }
+
+data Office is Json { schedule: Schedule<Text> }
+
+const saved = `{"schedule":{"default":"closed","rules":[`
+  + `{"name":"weekdays","rank":0,"spans":["09:00-17:00"],"value":"open",`
+  + `"days":{"weekdays":["monday","tuesday","wednesday","thursday","friday"]}},`
+  + `{"name":"holiday","rank":1,"effect":"replace","spans":[],"value":"closed",`
+  + `"days":{"dates":[{"first":"2027-12-24","last":"2027-12-24"}]}}]}}`
+
+fn main() {
+  year = Period.parse("2027-01-01 00:00", "2028-01-01 00:00")
+  for text in [saved, saved.replace("dates", "date")] {
+    office = json.decode_strict<Office>(text) catch e {
+      Console.print("refused: {e}")
+      continue
+    }
+
+    for total in office.schedule.totals(year) {
+      Console.print("{total.value}: {total.minutes} minutes")
+    }
+  }
+}
+```
+```
+closed: 400800 minutes
+open: 124800 minutes
+refused: "schedule.rules[1].days": line 1: date isn't allowed here. Did you mean dates?
 ```
 
 ## Floats

@@ -52,6 +52,12 @@ check_example 4 <<'END'
 [{"period":{"start":"2027-01-08 20:00","end":"2027-01-09 02:00"},"value":"open"}]
 END
 
+check_example 5 <<'END'
+closed: 400800 minutes
+open: 124800 minutes
+refused: "schedule.rules[1].days": line 1: date isn't allowed here. Did you mean dates?
+END
+
 # Generic code is checked again for each type that an importer gives it, so this makes every call
 # with types that the package's own proofs never see.
 cat > src/main.stet <<'END'

@@ -2,7 +2,7 @@
 // saved too.
 import bytes { Bytes }
 import codec
-import hours { DateRange, Days, Rule, Schedule, Season, Substitutes }
+import hours { DateRange, Days, Period, Rule, Schedule, Season, Substitutes }
 import json { Json }
 
 import ./samples { bar_with }
@@ -65,4 +65,36 @@ test "JSON with too large a shift or an impossible weekend is refused" {
   )
 
   expect json.try_decode<Saved>(json.encode(moving_schedule()).replace(good, bad)) is none
+}
+
+// Strictly reads an office whose holiday has these fields, and counts its open minutes in 2027.
+fn open_minutes(holiday_fields: Str) -> Int {
+  text = `{"schedule":{"default":"closed","rules":[`
+    + `{"name":"weekdays","rank":0,"spans":["09:00-17:00"],"value":"open",`
+    + `"days":{"weekdays":["monday","tuesday","wednesday","thursday","friday"]}},`
+    + `{"name":"holiday","rank":1,"effect":"replace","spans":[],"value":"closed",`
+    + holiday_fields
+    + `}]}}`
+  year = Period.parse("2027-01-01 00:00", "2028-01-01 00:00")
+  totals = json.decode_strict<Saved>(text).schedule.totals(year)
+  totals.filter(total => total.value == "open").sum(total => total.minutes)
+}
+
+const christmas_eve = `{"dates":[{"first":"2027-12-24","last":"2027-12-24"}]}`
+
+test "a strict reader refuses a misspelt list" {
+  expect open_minutes(`"days":` + christmas_eve) == 124_800
+  expect open_minutes(`"days":` + christmas_eve.replace("dates", "date")) fails json.Error { .. }
+}
+
+test "a null list limits nothing, and an empty one matches no day" {
+  name = each("dates", "weekdays", "monthly", "seasons", "easter")
+  expect open_minutes(`"days":{"dates":null}`.replace("dates", name)) == 0
+  expect open_minutes(`"days":{"dates":[]}`.replace("dates", name)) == 125_280
+}
+
+test "a blank first choice is every day, even beside further choices" {
+  further = `"more_days":[` + christmas_eve + `]`
+  expect open_minutes(`"days":{"dates":[]},` + further) == 124_800
+  expect open_minutes(`"days":{},` + further) == 0
 }
