@@ -10,11 +10,16 @@ stet new "$folder/app" tool empty
 cd "$folder/app"
 stet add "$package" scope/hours
 
-# Releases the README's example with this number, and compares what it prints with standard input.
+# Prints the README's example with this number.
+example() {
+  awk -v wanted="$1" '/^```$/ { inside = 0 } inside; /^```stet$/ { inside = ++seen == wanted }' \
+    "$package/README.md"
+}
+
+# Releases an example, and compares what it prints with standard input.
 check_example() {
   cat > expected
-  awk -v wanted="$1" '/^```$/ { inside = 0 } inside; /^```stet$/ { inside = ++seen == wanted }' \
-    "$package/README.md" > src/main.stet
+  example "$1" > src/main.stet
   stet release
   out/main > printed
   diff expected printed
@@ -43,10 +48,29 @@ Monday 09:00-17:00
 Tuesday 09:00-17:00
 Wednesday 09:00-12:00, 13:00-17:00
 Thursday 09:00-17:00
-Friday 09:00-01:00
+Friday 09:00-Sat 01:00
 Saturday closed
 Sunday closed
 END
+
+# Runs the sign with another late night and any further rule. Only Friday's line may change.
+check_sign() {
+  example 3 | sed -e "s/17:00-01:00/$1/" -e "s/^    rules: \[$/&${3:-}/" > src/main.stet
+  stet run > printed
+  sed "s/^Friday.*/$2/" expected | diff - printed
+}
+
+check_sign 17:00-10:00 'Friday 09:00-Sat 10:00'
+check_sign 17:00-24:00 'Friday 09:00-24:00'
+check_sign 00:00-24:00 'Friday 00:00-24:00'
+check_sign 17:00-06:00 'Friday 09:00-Sat 02:00, Sat 02:30-Sat 06:00' '\
+      Rule {\
+        name: "break",\
+        rank: 1,\
+        days: Days { weekdays: [:saturday] },\
+        spans: [Span.parse("02:00-02:30")],\
+        value: "closed",\
+      },'
 
 check_example 4 <<'END'
 [{"period":{"start":"2027-01-08 20:00","end":"2027-01-09 02:00"},"value":"open"}]
