@@ -193,12 +193,15 @@ is open for 121,440 minutes. A century's totals take about 30 ms.
 
 ### A week's sign
 ```stet
-import scope/hours { DateRange, Days, LocalMinute, Rule, Schedule, Span }
+import scope/hours { DateRange, Days, LocalMinute, Period, Rule, Schedule, Span }
+import time { Date }
 import zone
 
 fn clock(minute: LocalMinute) -> Text {
   zone.format("%H:%M", minute.date().at(minute.time_of_day()))
 }
+
+fn entry_text(_date: Date, period: Period) -> Text { "{clock(period.start)}-{clock(period.end)}" }
 
 fn main() {
   shop = Schedule<Text> {
@@ -231,7 +234,7 @@ fn main() {
   week = DateRange.parse("2027-01-04", "2027-01-10")
   for date in week.first.through(week.last) {
     entries = shop.hours_on(date)
-    times = entries.map(entry => "{clock(entry.period.start)}-{clock(entry.period.end)}")
+    times = entries.map(entry => entry_text(date, entry.period))
     weekday = zone.format("%A", date.start_of_day())
     Console.print("{weekday} {if times.is_empty() { "closed" } else { times.join(", ") }}")
   }
