@@ -197,11 +197,17 @@ import scope/hours { DateRange, Days, LocalMinute, Period, Rule, Schedule, Span 
 import time { Date }
 import zone
 
-fn clock(minute: LocalMinute) -> Text {
-  zone.format("%H:%M", minute.date().at(minute.time_of_day()))
+// A time on the next date has that weekday before it.
+fn clock(date: Date, minute: LocalMinute) -> Text {
+  moment = minute.date().at(minute.time_of_day())
+  if minute.date() == date { zone.format("%H:%M", moment) } else { zone.format("%a %H:%M", moment) }
 }
 
-fn entry_text(_date: Date, period: Period) -> Text { "{clock(period.start)}-{clock(period.end)}" }
+fn entry_text(date: Date, period: Period) -> Text {
+  ends_with_date = period.end.date() != date and period.end.time_of_day().ms_since_midnight() == 0
+  end = if ends_with_date { "24:00" } else { clock(date, period.end) }
+  "{clock(date, period.start)}-{end}"
+}
 
 fn main() {
   shop = Schedule<Text> {
@@ -245,7 +251,7 @@ Monday 09:00-17:00
 Tuesday 09:00-17:00
 Wednesday 09:00-12:00, 13:00-17:00
 Thursday 09:00-17:00
-Friday 09:00-01:00
+Friday 09:00-Sat 01:00
 Saturday closed
 Sunday closed
 ```
