@@ -62,7 +62,7 @@ Spans and periods include their start and not their end. The `parse` functions f
 For each day that it walks through, a call looks at every rule and every range of dates, and its
 time grows with the square of that day's spans. `totals` also compares a value with those it has
 found so far. `hours_on` walks two days. Walking a year takes about 10 ms with 96 spans a day, and
-2 s with 1,440.
+2 s with 1,440. A lookup in a year of hourly prices, which is 8,760 rules, takes about 0.08 ms.
 
 Times are on the wall clock, with no zone, so every day has 1,440 minutes. To ask about the present,
 convert it first: `wall = my_zone.to_local(Clock.now())`, then `LocalMinute.of(wall.date, wall.time)`.
@@ -392,17 +392,22 @@ If you build a `Span`, `Period`, `DateRange`, `MonthDay`, `MonthlyDay` or `Local
 fields, one that's out of range or runs backward panics there, unless the compiler has refused it.
 So does a `Days` with too large a shift, or a `Substitutes` with an impossible weekend. The `parse`
 functions, `Period.new` and `Substitutes.new` fail with an `InvalidInput` instead, and `Shift.of`
-returns none.
+returns none. A period that's read from JSON or bytes is checked every time, and refused if it runs
+backward.
 
 ## What's only tested
 - Reading times, periods, spans and seasons from text, all printing, and what a refusal says.
 - `Period.minutes`, `Span.all_day` and `DateRange.day`.
-- That a program which imports the package can be released. A script tries the three examples above,
-  and eight other types of value.
+- That a program which imports the package can be released. A script tries the five examples above,
+  and eight other types of value. It also tries the sign's wording on generated entries.
 - That a schedule can be saved as JSON or bytes, and one from before moving holidays still opens.
+- That periods and stretches come back unchanged from JSON and from bytes, and what null and misspelt
+  lists mean.
 - How long a call takes. Three scripts walk the whole calendar, from the year 0 to 9999, one of them
   with a NaN every day and one with England's holidays, whose century has to take under a second.
-  That one also asks for every date's hours. They'd only notice a very large slowdown.
+  That one also asks for every date's hours. They'd only notice a very large slowdown. So run
+  slow/speed.sh by hand after a change, which times plain schedules of up to 35,040 rules against the
+  package from before moving holidays.
 
 All five calls are also compared with a slow model on generated schedules of Ints. Some last four
 days, and are compared at every minute. Others last 14 months, with a weekly pattern, a season and a
