@@ -5,7 +5,17 @@ import hours { DateRange, Days, LocalMinute, Period, Rule, Schedule, Season, Spa
 type Call = at | next_change | stretches | totals
 
 // Hourly prices, and the other ways in which a plain schedule's rules can be written.
-type Shape = prices | two_dates | seasons | monthly | nights | every_day | replacing | hidden
+type Shape =
+  | prices
+  | two_dates
+  | seasons
+  | monthly
+  | nights
+  | every_day
+  | hidden
+  | replacing
+  | replacing_two_dates
+  | replacing_seasons
 
 fn into_2027(minutes: Int) -> LocalMinute { LocalMinute { number: 20_819 * 1440 + minutes } }
 
@@ -27,9 +37,11 @@ fn Shape.rule(self, index: Size) -> Rule<Int> {
   var rule = hourly_price(index)
   day = index / 24
   match self {
-    :prices | :hidden => {}
-    :two_dates => rule.days = Days { dates: [one_day(day), one_day(day + 365)] }
-    :seasons => {
+    :prices | :hidden | :replacing => {}
+    :two_dates | :replacing_two_dates => rule.days = Days {
+      dates: [one_day(day), one_day(day + 365)],
+    }
+    :seasons | :replacing_seasons => {
       month_and_day = "{one_day(day % 365).first}".replace("2027-", "")
       rule.days = Days { seasons: [Season.parse(month_and_day, month_and_day)] }
     }
@@ -39,9 +51,9 @@ fn Shape.rule(self, index: Size) -> Rule<Int> {
       rule.spans = [Span.parse("20:00-02:00")]
     }
     :every_day => rule.days = Days {}
-    :replacing => rule.effect = :replace
   }
 
+  if self is :replacing | :replacing_two_dates | :replacing_seasons { rule.effect = :replace }
   rule
 }
 

@@ -29,7 +29,7 @@ compare() {
     NR == 1 || $4 < new { new = $4 }
     END {
       if (new * 100 > old * percent) fault = fault "  SLOWER"
-      printf "%-36s %8d us before, %8d us now%s\n", load, old, new, fault
+      printf "%-44s %8d us before, %8d us now%s\n", load, old, new, fault
       exit fault != ""
     }' || status=1
 }
@@ -38,7 +38,8 @@ for call in at next_change stretches; do compare 7 100 prices 8760 $call 10000; 
 
 # These runs are short, so a tenth is allowed for noise. The sizes go from one rule to more than a
 # core's cache holds, since a larger Rule costs nothing until they no longer fit.
-for shape in prices two_dates seasons monthly nights every_day replacing hidden; do
+for shape in prices two_dates seasons monthly nights every_day hidden \
+  replacing replacing_two_dates replacing_seasons; do
   for size in 1 7 365 5000 8760 35040; do
     for call in at next_change stretches totals; do
       compare 15 110 $shape $size $call $((1000000 / (size + 5)))
