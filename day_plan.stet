@@ -71,6 +71,7 @@ pub fn DayPlan.new<Value: Owned>(rules: [Rule<Value>], day: DayNumber) -> DayPla
   }
 
   lowest_rank = min(yesterday.lowest_rank, today.lowest_rank)
+  last_replacer = max(yesterday.replacing else -1, today.replacing else -1)
   for index, rule in rules {
     invariant every other: Int {
       every began: Int {
@@ -84,8 +85,11 @@ pub fn DayPlan.new<Value: Owned>(rules: [Rule<Value>], day: DayNumber) -> DayPla
       }
     }
 
-    // Even reading the rank is a cache miss, so that's only done if it could hide the rule.
+    // Even reading the rank can be a cache miss, so that's only done if it could hide the rule.
     if lowest_rank > Int.min_value() and rule.rank < lowest_rank { continue }
+
+    // The first pass has found that such a rule is in force on neither day.
+    if rule.effect is :replace and index > last_replacer { continue }
     if rule.is_far_from(today.date) { continue }
     rules.prefetch(index + prefetch_distance)
     (starts_yesterday, starts_today) = start_day.in_force_on_each(yesterday, today, rules, index)

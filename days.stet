@@ -93,10 +93,10 @@ internal inline fn Days.is_far_from(self, date: Date) -> Bool {
     if result and @names(other) { (time.epoch_day(other) - time.epoch_day(date)).abs() > 7 }
   }
 
-  @dates is some([range])
+  @shift is none
+    and @dates is some([range])
     and (position(range.last) < position(date) - week_in_positions
       or position(date) + week_in_positions < position(range.first))
-    and @shift is none
 }
 
 // Numbers the dates as if every month had 31 days, which takes no division.
@@ -163,7 +163,8 @@ pub fn DateRange.parse(first: Str, last: Str) -> DateRange fails InvalidInput {
 fn DateRange.includes(self, date: Date) -> Bool {
   claim result == @names(date)
 
-  @first <= date and date <= @last
+  // Numbers are quicker to compare than dates.
+  position(@first) <= position(date) <= position(@last)
 }
 
 fn parse_date(text: Str) -> Date {

@@ -63,6 +63,11 @@ internal inline fn StartDay.note_replacer<Value: Owned>(
   }
 }
 
+// A replacing rule after the one that was found, or when none was, isn't in force on the day.
+inline fn StartDay.rules_out<Value: Owned>(self, rule: Rule<Value>, index: Size) -> Bool {
+  rule.effect is :replace and index > (@replacing else -1)
+}
+
 // Says whether the rule is for this day, and no higher one replaces the day.
 internal inline fn StartDay.has_in_force<Value: Owned>(
   self,
@@ -73,11 +78,7 @@ internal inline fn StartDay.has_in_force<Value: Owned>(
   claim result == is_in_force(rules, index, @number)
 
   rule = rules[index]
-  if rule.rank < @lowest_rank { return false }
-
-  // A replacing rule after the one that was found, or when none was, isn't for the day.
-  if rule.effect is :replace and not (@replacing is some(top) and index <= top) { return false }
-  rule.applies_on(@date, @weekday)
+  not @rules_out(rule, index) and rule.rank >= @lowest_rank and rule.applies_on(@date, @weekday)
 }
 
 // Gives `has_in_force` for two days at once.
@@ -92,10 +93,10 @@ internal inline fn in_force_on_each<Value: Owned>(
     and b.has_noted(rules, rules.size)
   claim result == (is_in_force(rules, index, a.number), is_in_force(rules, index, b.number))
 
-  // Most rules are plain overlays, and this only finds that out once.
+  // Most rules are plain and have to be asked about both days. This only finds that out once.
   rule = rules[index]
   if rule.is_plain()
-      and rule.effect is :overlay
+      and not (a.rules_out(rule, index) or b.rules_out(rule, index))
       and rule.rank >= max(a.lowest_rank, b.lowest_rank) {
     return (
       rule.days.matches_plain_lists(a.date, () => a.weekday),
