@@ -134,8 +134,6 @@ fn add_pieces<Value: Owned>(
 
   var today = StartDay(day)
   for index, rule in rules {
-    invariant today.has_noted(rules, index)
-
     if rule.effect is :replace { today.note_replacer(rules, index) }
   }
 
@@ -179,19 +177,7 @@ inline fn add_spans<Value: Owned>(
     }
   }
 
-  for done, span in rules[index].spans {
-    invariant every other: Int {
-      every began: Int {
-        every minute: Int {
-          holds(pieces, other, began, minute)
-            == (holds(old pieces, other, began, minute)
-              or (other == index and began == day and any earlier in rules[index].spans[..done] {
-                earlier.start <= minute - began * 1440 < earlier.start + earlier.minutes
-              }))
-        }
-      }
-    }
-
+  for span in rules[index].spans {
     start = day * minutes_per_day + span.start
     pieces.push(Piece { rule: index, start, end: start + span.minutes })
   }

@@ -329,6 +329,8 @@ pub fn Schedule.totals(self, period: Period) -> List<Total<Value>> {
     // The claims hold for the part of the period that's been walked.
     invariant @is_tally(totals, period.start.number, start)
     invariant totals.sum(total => total.minutes) == start - period.start.number
+
+    // A total is added where its value first appears, so they stay in order.
     invariant @is_in_order(totals, period.start.number, start)
     invariant totals.size == begun.count(position => position is not none)
     invariant every source, position in begun {

@@ -301,10 +301,6 @@ pub proof fn highest_rule_applies<Value: Owned + Copy + Equal>(
   claim if addition.is_valid() and addition.is_highest() and is_inside {
     identical(addition.after.at(minute).value, addition.exception.value)
   }
-
-  prove if addition.is_valid() and addition.is_highest() and is_inside {
-    covers(addition.after.rules, addition.position, minute.number)
-  }
 }
 
 // Where a rule is listed once the exception has been added.

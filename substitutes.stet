@@ -79,8 +79,10 @@ internal fn Substitutes.holiday_for(self, holidays: Holidays, day: DayNumber) ->
 
   var taken = List<Int>()
   for number in day - max_distance..day + max_distance + 1 {
-    // The holidays that have chosen so far took the days in `taken`, and none took this one.
+    // None of the holidays that have chosen so far took this day.
     invariant every earlier: Int { earlier >= number or not @makes_up(holidays, earlier, day) }
+
+    // They took the days in `taken`.
     invariant @were_taken(holidays, day, number, taken)
 
     holiday = DayNumber.of(number) else continue
