@@ -97,6 +97,16 @@ test "where a night overlaps the next day's hours, the winning span has the minu
     == ["open {handover} to 05:00", "open 20:00 to 2027-01-10 02:00"]
 }
 
+test "at one rank, the order of the rules decides which day lists an overlap" {
+  night = overlay<Text>(0, Days { weekdays: [:friday] }, ["20:00-02:00"], "open")
+  saturday = overlay<Text>(0, Days { weekdays: [:saturday] }, ["00:00-24:00"], "open")
+  (rules, handover): (List<Rule<Text>>, Str) =
+    each(([night, saturday], "00:00"), ([saturday, night], "02:00"))
+  schedule = Schedule<Text> { default: "closed", rules }
+  expect sign(schedule, "2027-01-08") == ["open 20:00 to 2027-01-09 {handover}"]
+  expect sign(schedule, "2027-01-09") == ["open {handover} to 2027-01-10 00:00"]
+}
+
 test "where one rule's spans from two days overlap, the later day has the minutes" {
   schedule = only(overlay<Text>(0, Days {}, ["20:00-02:00", "01:00-05:00"], "open"))
   expect sign(schedule, "2027-01-08") == ["open 01:00 to 05:00", "open 20:00 to 2027-01-09 01:00"]

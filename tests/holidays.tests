@@ -253,6 +253,15 @@ test "a lookup gives the holiday that a substitute stands in for" {
   expect look_up(crowded, "2027-12-26 10:00") == "closed, by holiday"
 }
 
+test "a substitute six days earlier is its rule's day, and the holiday no longer is" {
+  six: List<Weekday> = [:tuesday, :wednesday, :thursday, :friday, :saturday, :sunday]
+  schedule = office([made_up([dated("2027-01-03", "2027-01-03")], six, [])])
+  expect look_up(schedule, "2026-12-28 10:00") == "closed, by holiday for 2027-01-03"
+  expect schedule.at(LocalMinute.parse("2026-12-28 10:00")).is_default
+  expect sign(schedule, "2026-12-28").is_empty()
+  expect look_up(schedule, "2027-01-03 10:00") == "closed, by no rule"
+}
+
 test "a shifted holiday is made up from the date that it was moved to" {
   rule = made_up([Days { ..yearly("07-01"), shift: 3 }], [], [:sunday])
   expect look_up(office([rule]), "2027-07-05 10:00") == "closed, by holiday for 2027-07-04"

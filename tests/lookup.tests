@@ -43,6 +43,23 @@ test "a higher rule's night runs into a day that a lower one replaces" {
   expect look_up(schedule, "2027-01-09 04:00") == "shut, by shut"
 }
 
+test "two days running are each replaced by their own rule, at its own rank" {
+  nights = Rule<Text> {
+    name: "nights",
+    rank: 0,
+    days: Days {},
+    spans: [Span.parse("20:00-02:00")],
+    value: "open",
+  }
+
+  repairs = exception("2027-03-01", 2, :replace, [], "repairs")
+  party = exception("2027-02-28", 1, :replace, ["22:00-04:00"], "party")
+  schedule = Schedule<Text> { default: "closed", rules: [nights, repairs, party] }
+  expect look_up(schedule, "2027-03-01 01:00") == "party, by party"
+  expect look_up(schedule, "2027-03-01 04:00") == "closed, outside repairs"
+  expect look_up(schedule, "2027-03-02 01:00") == "closed, outside any rule"
+}
+
 test "an overlay leaves the rest of its day alone" {
   schedule = bar_with([exception("2027-01-08", 1, :overlay, ["19:00-21:00"], "private")])
   expect look_up(schedule, "2027-01-08 20:59") == "private, by private"

@@ -1,6 +1,6 @@
 // Periods, stretches and a day's hours go into JSON and bytes, and come back unchanged.
 import bytes { Bytes }
-import hours { LocalMinute, Period, Stretch }
+import hours { LocalMinute, Period, Schedule, Stretch }
 import json { Json }
 import time { Date }
 
@@ -32,6 +32,14 @@ test "a day's hours are written as periods and values" {
   expect bytes.try_decode<List<Stretch<Text>>>(bytes.encode(entries)) == entries
 }
 
+test "a value that's none is left out, and comes back" {
+  day = Period.parse("2027-01-08 00:00", "2027-01-09 00:00")
+  stretches = Schedule<Int?> { default: none }.stretches(day)
+  text = `[{"period":{"start":"2027-01-08 00:00","end":"2027-01-09 00:00"}}]`
+  expect json.encode(stretches) == text
+  expect json.decode_strict<List<Stretch<Int?>>>(text) == stretches
+}
+
 test "the longest period comes back unchanged, and still prints as its two times" {
   period = Period.parse("0000-01-01 00:00", "9999-12-31 23:59")
   expect json.decode_strict<Period>(json.encode(period)) == period
@@ -58,6 +66,20 @@ fn Ends.readings(self) -> List<Period?> {
 
 test "an empty period is read" {
   expect json.decode<Period>(`{"start":"2027-01-08 20:00","end":"2027-01-08 20:00"}`).minutes() == 0
+}
+
+test "a time may have a T and seconds, which are dropped before the ends are compared" {
+  night = json.decode<Period>(`{"start":"2027-01-08T20:00:30","end":"2027-01-09T02:00"}`)
+  expect json.encode(night) == `{"start":"2027-01-08 20:00","end":"2027-01-09 02:00"}`
+
+  within_a_minute = Ends { start: "2027-01-08T20:00:59", end: "2027-01-08T20:00:01" }
+  empty = Period.parse("2027-01-08 20:00", "2027-01-08 20:00")
+  expect within_a_minute.readings().all(period => period == empty)
+}
+
+test "a period whose times have a zone is refused" {
+  zoned = Ends { start: "2027-01-08T20:00Z", end: "2027-01-09T02:00Z" }
+  expect zoned.readings().all(period => period is none)
 }
 
 test "a period whose end is earlier, impossible or left out is refused" {

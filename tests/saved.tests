@@ -67,17 +67,24 @@ test "JSON with too large a shift or an impossible weekend is refused" {
   expect json.try_decode<Saved>(json.encode(moving_schedule()).replace(good, bad)) is none
 }
 
-// Strictly reads an office whose holiday has these fields, and counts its open minutes in 2027.
-fn open_minutes(holiday_fields: Str) -> Int {
-  text = `{"schedule":{"default":"closed","rules":[`
+// An office whose holiday has these fields.
+fn office_json(holiday_fields: Str) -> Text {
+  `{"schedule":{"default":"closed","rules":[`
     + `{"name":"weekdays","rank":0,"spans":["09:00-17:00"],"value":"open",`
     + `"days":{"weekdays":["monday","tuesday","wednesday","thursday","friday"]}},`
     + `{"name":"holiday","rank":1,"effect":"replace","spans":[],"value":"closed",`
     + holiday_fields
     + `}]}}`
-  year = Period.parse("2027-01-01 00:00", "2028-01-01 00:00")
-  totals = json.decode_strict<Saved>(text).schedule.totals(year)
+}
+
+fn Saved.open_minutes_in_2027(self) -> Int {
+  totals = @schedule.totals(Period.parse("2027-01-01 00:00", "2028-01-01 00:00"))
   totals.filter(total => total.value == "open").sum(total => total.minutes)
+}
+
+// Reads that office strictly.
+fn open_minutes(holiday_fields: Str) -> Int {
+  json.decode_strict<Saved>(office_json(holiday_fields)).open_minutes_in_2027()
 }
 
 const christmas_eve = `{"dates":[{"first":"2027-12-24","last":"2027-12-24"}]}`
@@ -85,6 +92,11 @@ const christmas_eve = `{"dates":[{"first":"2027-12-24","last":"2027-12-24"}]}`
 test "a strict reader refuses a misspelt list" {
   expect open_minutes(`"days":` + christmas_eve) == 124_800
   expect open_minutes(`"days":` + christmas_eve.replace("dates", "date")) fails json.Error { .. }
+}
+
+test "a lenient reader skips a misspelt list, which puts the holiday on every day" {
+  text = office_json(`"days":` + christmas_eve.replace("dates", "date"))
+  expect json.decode<Saved>(text).open_minutes_in_2027() == 0
 }
 
 test "a null list limits nothing, and an empty one matches no day" {
@@ -97,4 +109,11 @@ test "a blank first choice is every day, even beside further choices" {
   further = `"more_days":[` + christmas_eve + `]`
   expect open_minutes(`"days":{"dates":[]},` + further) == 124_800
   expect open_minutes(`"days":{},` + further) == 0
+}
+
+test "null or no further choices add no day, and a blank one adds every day" {
+  first = `"days":` + christmas_eve
+  expect open_minutes(first + `,"more_days":null,"substitutes":null`) == 124_800
+  expect open_minutes(first + `,"more_days":[]`) == 124_800
+  expect open_minutes(first + `,"more_days":[{}]`) == 0
 }

@@ -1,4 +1,4 @@
-import hours { Period, Schedule }
+import hours { Days, LocalMinute, Period, Rule, Schedule, Span, Weekday }
 
 import ./samples { bar, bar_with, exception }
 
@@ -22,4 +22,42 @@ test "a minute that two rules cover counts once" {
 
 test "an empty period has no totals" {
   expect count(bar(), "2027-01-08 20:00", "2027-01-08 20:00").is_empty()
+}
+
+test "a break after midnight has to be written on the next day" {
+  (weekday, expected): (Weekday, List<Text>) =
+    each((:saturday, ["off 2400", "on 480"]), (:sunday, ["off 2430", "on 450"]))
+  shift = Rule<Text> {
+    name: "shift",
+    rank: 0,
+    days: Days { weekdays: [:saturday] },
+    spans: [Span.parse("22:00-06:00")],
+    value: "on",
+  }
+
+  rest = Rule<Text> {
+    name: "break",
+    rank: 1,
+    days: Days { weekdays: [weekday] },
+    spans: [Span.parse("02:00-02:30")],
+    value: "off",
+  }
+
+  schedule = Schedule<Text> { default: "off", rules: [shift, rest] }
+  expect count(schedule, "2027-01-09 00:00", "2027-01-11 00:00") == expected
+}
+
+test "9:00-5:00 is a night of 20 hours" {
+  mondays = Rule<Text> {
+    name: "Mondays",
+    rank: 0,
+    days: Days { weekdays: [:monday] },
+    spans: [Span.parse("9:00-5:00")],
+    value: "open",
+  }
+
+  schedule = Schedule<Text> { default: "closed", rules: [mondays] }
+  expect "{mondays.spans[0]}" == "09:00-05:00"
+  expect schedule.at(LocalMinute.parse("2027-01-04 23:00")).value == "open"
+  expect count(schedule, "2027-01-04 00:00", "2027-01-11 00:00") == ["closed 8880", "open 1200"]
 }
