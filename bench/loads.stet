@@ -1,11 +1,12 @@
 // Makes one call many times, and prints the sum of its answers and the microseconds that it took.
-// slow/speed.sh also builds this against the package from before moving holidays.
+// slow/speed.sh also builds this against the package from before moving holidays, so what that
+// lacks is in newer_loads.stet.
 import hours { DateRange, Days, LocalMinute, Period, Rule, Schedule, Season, Span, Weekday }
 
-type Call = at | next_change | stretches | totals
+pub type Call = at | next_change | stretches | totals
 
 // Hourly prices, and the other ways in which a plain schedule's rules can be written.
-type Shape =
+pub type Shape =
   | prices
   | two_dates
   | seasons
@@ -17,9 +18,9 @@ type Shape =
   | replacing_two_dates
   | replacing_seasons
 
-fn into_2027(minutes: Int) -> LocalMinute { LocalMinute { number: 20_819 * 1440 + minutes } }
+pub fn into_2027(minutes: Int) -> LocalMinute { LocalMinute { number: 20_819 * 1440 + minutes } }
 
-fn one_day(days_into_2027: Int) -> DateRange {
+pub fn one_day(days_into_2027: Int) -> DateRange {
   DateRange.day(into_2027(days_into_2027 * 1440).date())
 }
 
@@ -57,7 +58,7 @@ fn Shape.rule(self, index: Size) -> Rule<Int> {
   rule
 }
 
-fn Shape.schedule(self, size: Size) -> Schedule<Int> {
+pub fn Shape.schedule(self, size: Size) -> Schedule<Int> {
   var rules = List<Rule<Int>>()
   for index in 0..size { rules.push(@rule(index)) }
   if self is :hidden {
@@ -67,7 +68,7 @@ fn Shape.schedule(self, size: Size) -> Schedule<Int> {
   Schedule { default: 0, rules }
 }
 
-fn Call.answer(self, schedule: Schedule<Int>, minutes: Int) -> Int {
+pub fn Call.answer(self, schedule: Schedule<Int>, minutes: Int) -> Int {
   now = into_2027(minutes)
   match self {
     :at => schedule.at(now).value
@@ -75,6 +76,14 @@ fn Call.answer(self, schedule: Schedule<Int>, minutes: Int) -> Int {
     :stretches => schedule.stretches(Period(now, into_2027(minutes + 60))).size
     :totals => schedule.totals(Period(now, into_2027(minutes + 2 * 1440))).size
   }
+}
+
+// `answer` is given minutes that are scattered over the year.
+pub fn time_calls<Failure>(times: Int, answer: fn(Int) -> Int fails Failure) {
+  started = Clock.monotonic()
+  var sum = 0
+  for n in 0..times { sum += answer(n * 7919 % 525_600) }
+  Console.print("{sum} {(Clock.monotonic() - started).micros()}")
 }
 
 type Usage {}
@@ -90,9 +99,5 @@ fn main() {
   call = Call.from_name("{call_name}") else fail Usage {}
   times = times_text.to_int() else fail Usage {}
   schedule = shape.schedule(size)
-
-  started = Clock.monotonic()
-  var sum = 0
-  for n in 0..times { sum += call.answer(schedule, n * 7919 % 525_600) }
-  Console.print("{sum} {(Clock.monotonic() - started).micros()}")
+  time_calls(times, minutes => call.answer(schedule, minutes))
 }
