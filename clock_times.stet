@@ -13,6 +13,8 @@ pub const minutes_per_day = 1440
 pub const first_minute = -719_528 * minutes_per_day
 pub const last_minute = 2_932_897 * minutes_per_day - 1
 
+pub const first_day = first_minute / minutes_per_day
+
 // A count of minutes from 1970-01-01 00:00.
 pub type MinuteNumber = Int where first_minute <= it <= last_minute
 

@@ -2,9 +2,9 @@
 
 must only panic explicitly
 
-import time { Date }
+import time { Date, DayNumber }
 
-import ./clock_times { InvalidInput }
+import ./clock_times { InvalidInput, first_day }
 import ./easter { Easter }
 
 pub type Weekday = monday | tuesday | wednesday | thursday | friday | saturday | sunday
@@ -48,29 +48,34 @@ pub data Days {
 pub inline fn Days.includes(self, date: Date) -> Bool {
   claim result == @names(date)
 
-  @includes_with_weekday(date, () => date.weekday())
+  if @has_shift_or_easter() {
+    @includes_by_shift_or_easter(date)
+  } else {
+    @matches_lists_but_easter(date)
+  }
 }
 
-// A date's weekday is slow to work out, so a caller that asks many choices can supply it.
-internal inline fn Days.includes_with_weekday(self, date: Date, weekday: pure fn() -> Int) -> Bool {
-  claim if weekday() == date.weekday() { result == @names(date) }
-
-  if @is_plain() { @matches_plain_lists(date, weekday) } else { @moves_to(date) }
+internal inline fn Days.has_shift_or_easter(self) -> Bool {
+  @shift is not none or @easter is not none
 }
 
-internal inline fn Days.is_plain(self) -> Bool { @shift is none and @easter is none }
-
-// This is kept apart so that a choice with no Easter or shift pays for none of their arithmetic.
-fn Days.moves_to(self, date: Date) -> Bool {
+// This is kept apart so that a choice with neither pays for none of their arithmetic.
+internal fn Days.includes_by_shift_or_easter(self, date: Date) -> Bool {
   claim result == @names(date)
 
   picked = date.plus_days(-(@shift else 0)) else return false
-  @matches_plain_lists(picked, () => picked.weekday())
+  @matches_lists_but_easter(picked)
     and (if @easter is some(feasts) { feasts.any(feast => feast.includes(picked)) } else { true })
 }
 
-internal inline fn Days.matches_plain_lists(self, date: Date, weekday: pure fn() -> Int) -> Bool {
-  claim if weekday() == date.weekday() { result == Days { ..self, easter: none }.lists(date) }
+// A date's weekday is slow to work out, so a caller that already knows it can pass it.
+internal inline fn Days.matches_lists_but_easter(
+  self,
+  date: Date,
+  known_weekday: Weekday? = none,
+) -> Bool {
+  proved require if known_weekday is some(weekday) { weekday.names(date) }
+  claim result == Days { ..self, easter: none }.lists(date)
 
   (if @dates is some(ranges) { ranges.any(range => range.includes(date)) } else { true })
     and (if @seasons is some(seasons) {
@@ -79,7 +84,7 @@ internal inline fn Days.matches_plain_lists(self, date: Date, weekday: pure fn()
       true
     })
     and (if @weekdays is some(weekdays) {
-      weekdays.any(day => day.number() == weekday())
+      weekdays.any(day => day == (known_weekday else weekday_of(date.day_number())))
     } else {
       true
     })
@@ -105,13 +110,17 @@ fn position(date: Date) -> Int { (date.year * 12 + date.month) * 31 + date.day }
 // A week can also pass the three positions that February lacks.
 const week_in_positions = 7 + 3
 
-// Monday is 1, as in `Date.weekday`.
-fn Weekday.number(self) -> Int { Int(self) + 1 }
+internal inline fn weekday_of(day: DayNumber) -> Weekday {
+  claim result.falls_on(day)
+
+  // The calendar began on a Saturday. Counting from there is quicker, since nothing is negative.
+  Weekday.all[(day - first_day + Int(Weekday.saturday)) % 7]
+}
 
 fn Weekday.includes(self, date: Date) -> Bool {
   claim result == @names(date)
 
-  @number() == date.weekday()
+  self == weekday_of(date.day_number())
 }
 
 fn MonthlyDay.includes(self, date: Date) -> Bool {

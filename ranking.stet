@@ -5,7 +5,7 @@ must only panic explicitly
 import time { Date, DayNumber }
 
 import ./clock_times { Span }
-import ./days { Days }
+import ./days { Days, Weekday }
 import ./holidays { Holidays }
 import ./substitutes { Substitutes }
 
@@ -31,21 +31,21 @@ pub data Rule<Value: Owned> {
 
 internal fn Rule.holidays(self) -> Holidays { Holidays { days: @days, more_days: @more_days } }
 
+// A plain rule has no Easter, shift, further choice or substitute, so its lists alone give its
+// days.
 internal inline fn Rule.is_plain(self) -> Bool {
-  @more_days is none and @substitutes is none and @days.is_plain()
+  @more_days is none and @substitutes is none and not @days.has_shift_or_easter()
 }
 
 // A walk asks this of every rule on every day, so a plain rule mustn't pay for further calls.
-internal inline fn Rule.applies_on(self, date: Date, weekday: Int) -> Bool {
-  proved require weekday == date.weekday()
+internal inline fn Rule.applies_on(self, date: Date, weekday: Weekday) -> Bool {
+  proved require weekday.names(date)
   claim result == is_for(self, time.epoch_day(date))
 
-  if @substitutes is none and @more_days is none {
-    return @days.includes_with_weekday(date, () => weekday)
-  }
-
-  substitutes = @substitutes else return @holidays().includes(date)
-  substitutes.includes(@holidays(), date)
+  if @is_plain() { return @days.matches_lists_but_easter(date, weekday) }
+  if @substitutes is some(substitutes) { return substitutes.includes(@holidays(), date) }
+  if @more_days is not none { return @holidays().includes(date) }
+  @days.includes_by_shift_or_easter(date)
 }
 
 // A quick test that the rule is for neither this date nor the one before. No substitute is more

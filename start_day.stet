@@ -3,23 +3,23 @@
 
 import time { Date, DayNumber }
 
+import ./days { Weekday, weekday_of }
 import ./ranking { Rule, is_in_force, outranks, replaces }
 
 // A day on which spans may start.
 pub type StartDay {
   pub readonly number: DayNumber,
   pub readonly date: Date,
-  weekday: Int,
+  weekday: Weekday,
   // The position of the highest rule that replaces the day, among those that have been noted.
   pub readonly replacing: Size? = none,
   // That rule's rank. Any rule below it is hidden.
   pub readonly lowest_rank: Int = Int.min_value(),
 }
-  claim time.epoch_day(@date) == @number and @weekday == (@number + 3).floor_mod(7) + 1
+  claim time.epoch_day(@date) == @number and @weekday.falls_on(@number)
 
 internal inline fn StartDay.new(number: DayNumber) -> StartDay {
-  // Day -3 is December 29, 1969, which was a Monday.
-  StartDay { number, date: Date.from_day_number(number), weekday: (number + 3).floor_mod(7) + 1 }
+  StartDay { number, date: Date.from_day_number(number), weekday: weekday_of(number) }
 }
 
 // Returns the day before, with no rules noted, or none at the calendar's start.
@@ -29,7 +29,8 @@ internal inline fn StartDay.previous(self) -> StartDay? {
 
   // Finding a date from its number is much of a small schedule's lookup.
   date = Date { ..@date, day: @date.day - 1 }
-  StartDay { number, date, weekday: if @weekday == 1 { 7 } else { @weekday - 1 } }
+  weekday: Weekday = if @weekday is :monday { :sunday } else { Weekday.all[Int(@weekday) - 1] }
+  StartDay { number, date, weekday }
 }
 
 // The day knows which of the first `count` rules replaces it.
@@ -99,8 +100,8 @@ internal inline fn in_force_on_each<Value: Owned>(
       and not (a.rules_out(rule, index) or b.rules_out(rule, index))
       and rule.rank >= max(a.lowest_rank, b.lowest_rank) {
     return (
-      rule.days.matches_plain_lists(a.date, () => a.weekday),
-      rule.days.matches_plain_lists(b.date, () => b.weekday),
+      rule.days.matches_lists_but_easter(a.date, a.weekday),
+      rule.days.matches_lists_but_easter(b.date, b.weekday),
     )
   }
 

@@ -4,8 +4,8 @@ part proofs/searches
 
 import time { Date, DayNumber }
 
-import ./clock_times { InvalidInput }
-import ./days { Weekday }
+import ./clock_times { InvalidInput, first_day }
+import ./days { Weekday, weekday_of }
 import ./holidays { Holidays }
 
 // Whether a substitute comes as well as its holiday, or instead of it.
@@ -48,9 +48,6 @@ fn has_workday(earlier: [Weekday], later: [Weekday]) -> Bool {
 
 // A search can't go further, since the seventh day is the holiday's own weekday again.
 const max_distance = 6
-
-// January 1 of the year 0.
-const first_day = -719_528
 
 // Says whether this is one of the rule's days, once its holidays have been made up.
 internal fn Substitutes.includes(self, holidays: Holidays, date: Date) -> Bool {
@@ -158,8 +155,7 @@ fn Substitutes.is_weekend(self, day: DayNumber) -> Bool { @direction(day) != 0 }
 fn Substitutes.direction(self, day: DayNumber) -> Int {
   claim result == @way(day)
 
-  // Day -3 is December 29, 1969, which was a Monday.
-  weekday = Weekday.all[(day + 3).floor_mod(7)]
+  weekday = weekday_of(day)
   if @earlier.has(weekday) { -1 } else if @later.has(weekday) { 1 } else { 0 }
 }
 
