@@ -91,24 +91,31 @@ internal inline fn Days.matches_lists_but_easter(
     and (if @monthly is some(days) { days.any(day => day.includes(date)) } else { true })
 }
 
-// A quick test that the choice gives no day within a week of this date. It only knows of one range
-// of dates, since a longer list would take as long to search here as in `includes`.
-internal inline fn Days.is_far_from(self, date: Date) -> Bool {
+// So few days can pass the end of only one month.
+type ShortDistance = Int where 0 <= it <= 28
+
+// A quick test that the choice gives no day within `distance` days of this date. It only knows of
+// one range of dates, since a longer list would take as long to search here as in `includes`.
+internal inline fn Days.is_far_from(self, date: Date, distance: ShortDistance) -> Bool {
   claim every other: Date {
-    if result and @names(other) { (time.epoch_day(other) - time.epoch_day(date)).abs() > 7 }
+    if result and @names(other) {
+      (time.epoch_day(other) - time.epoch_day(date)).abs() > distance
+    }
   }
 
+  // Those days may also pass the three positions that February lacks.
+  margin = distance + 3
   @shift is none
     and @dates is some([range])
-    and (position(range.last) < position(date) - week_in_positions
-      or position(date) + week_in_positions < position(range.first))
+    and (date_position(range.last) < date_position(date) - margin
+      or date_position(date) + margin < date_position(range.first))
 }
 
-// Numbers the dates as if every month had 31 days, which takes no division.
-fn position(date: Date) -> Int { (date.year * 12 + date.month) * 31 + date.day }
+// Numbers the days as if every month had 31. That takes no division, and numbers are quicker to
+// compare than dates.
+inline fn position(month: Int, day: time.Day) -> Int { month * 31 + day }
 
-// A week can also pass the three positions that February lacks.
-const week_in_positions = 7 + 3
+fn date_position(date: Date) -> Int { position(date.year * 12 + date.month, date.day) }
 
 internal inline fn weekday_of(day: DayNumber) -> Weekday {
   claim result.falls_on(day)
@@ -143,10 +150,9 @@ pub fn Season.parse(first: Str, last: Str) -> Season fails InvalidInput {
 fn Season.includes(self, date: Date) -> Bool {
   claim result == @names(date)
 
-  // Numbers are quicker to compare than pairs.
-  first = @first.month * 31 + @first.day
-  last = @last.month * 31 + @last.day
-  day = date.month * 31 + date.day
+  first = position(@first.month, @first.day)
+  last = position(@last.month, @last.day)
+  day = position(date.month, date.day)
   if first <= last { first <= day and day <= last } else { first <= day or day <= last }
 }
 
@@ -172,8 +178,7 @@ pub fn DateRange.parse(first: Str, last: Str) -> DateRange fails InvalidInput {
 fn DateRange.includes(self, date: Date) -> Bool {
   claim result == @names(date)
 
-  // Numbers are quicker to compare than dates.
-  position(@first) <= position(date) <= position(@last)
+  date_position(@first) <= date_position(date) <= date_position(@last)
 }
 
 fn parse_date(text: Str) -> Date {

@@ -7,7 +7,7 @@ import time { Date, DayNumber }
 import ./clock_times { Span }
 import ./days { Days, Weekday }
 import ./holidays { Holidays }
-import ./substitutes { Substitutes }
+import ./substitutes { Substitutes, max_distance }
 
 // What a rule does to rules of a lower rank on its days. One that overlays them wins only during
 // its own spans. One that replaces them drops every span that they'd start on that day.
@@ -48,15 +48,15 @@ internal inline fn Rule.applies_on(self, date: Date, weekday: Weekday) -> Bool {
   @days.includes_by_shift_or_easter(date)
 }
 
-// A quick test that the rule is for neither this date nor the one before. No substitute is more
-// than six days from its holiday, so it doesn't read `substitutes`, which would be a further cache
+// A quick test that the rule is for neither this date nor the one before. It allows for a
+// substitute at `max_distance` from either, since reading `substitutes` would be a further cache
 // miss.
 internal inline fn Rule.is_far_from(self, date: Date) -> Bool {
   spec day = time.epoch_day(date)
 
   claim if result { not is_for(self, day - 1) and not is_for(self, day) }
 
-  @more_days is none and @days.is_far_from(date)
+  @more_days is none and @days.is_far_from(date, max_distance + 1)
 }
 
 // Returns the holiday that this day is the rule's substitute for, if any.

@@ -47,7 +47,7 @@ fn has_workday(earlier: [Weekday], later: [Weekday]) -> Bool {
 }
 
 // A search can't go further, since the seventh day is the holiday's own weekday again.
-const max_distance = 6
+internal const max_distance = 6
 
 // Says whether this is one of the rule's days, once its holidays have been made up.
 internal fn Substitutes.includes(self, holidays: Holidays, date: Date) -> Bool {
