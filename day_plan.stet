@@ -9,6 +9,7 @@ import ./ranking {
   Rule, covers, day_started, is_in_force, is_top_replacer, outranks, reaches, winner_at,
 }
 import ./start_day { StartDay }
+import ./two_days { TwoDays }
 
 // One span of one rule on one day. Its ends are minute numbers.
 type Piece { rule: Size, start: Int, end: Int }
@@ -25,6 +26,26 @@ pub type DayPlan {
 spec fn holds(pieces: [Piece], index: Int, day: Int, minute: Int) -> Bool {
   any piece in pieces {
     piece.rule == index and piece.start.floor_div(1440) == day and piece.start <= minute < piece.end
+  }
+}
+
+// `after` holds what `before` does, and the spans of each rule on each day that `starts` picks.
+spec fn gained_spans<Value: Owned>(
+  before: [Piece],
+  after: [Piece],
+  rules: [Rule<Value>],
+  starts: pure fn(Int, Int) -> Bool,
+) -> Bool {
+  every index: Int {
+    every day: Int {
+      every minute: Int {
+        holds(after, index, day, minute)
+          == (holds(before, index, day, minute)
+            or (0 <= index < rules.size
+              and starts(index, day)
+              and reaches(rules[index], day, minute)))
+      }
+    }
   }
 }
 
@@ -46,58 +67,28 @@ pub spec fn DayPlan.follows<Value: Owned>(self, rules: [Rule<Value>]) -> Bool {
   }
 }
 
-// How many rules ahead a pass asks for the one that it will read.
-const prefetch_distance = 16
-
-// A large schedule doesn't fit in the cache, and reading it is most of a lookup's time. So each
-// pass over the rules serves both days. slow/speed.sh shows whether a change here costs anything.
+// This does `add_pieces` for the day and the one before at once, and two_days.stet says why.
 pub fn DayPlan.new<Value: Owned>(rules: [Rule<Value>], day: DayNumber) -> DayPlan {
   claim result.day == day and result.follows(rules)
   claim is_top_replacer(rules, day, result.replacing)
 
-  var pieces = List<Piece>(), today = StartDay(day)
-  var yesterday = today.previous() else {
+  var pieces = List<Piece>()
+  days = TwoDays.ending_on(rules, day) else {
     replacing = add_pieces(edit pieces, rules, day)
     return DayPlan { day, replacing, pieces }
   }
 
-  for index, rule in rules {
-    invariant yesterday.has_noted(rules, index) and today.has_noted(rules, index)
+  for index in 0..rules.size {
+    invariant gained_spans([], pieces, rules, (other, began) => {
+      other < index and day - 1 <= began <= day and is_in_force(rules, other, began)
+    })
 
-    if rule.effect is not :replace or rule.is_far_from(today.date) { continue }
-    rules.prefetch(index + prefetch_distance)
-    yesterday.note_replacer(rules, index)
-    today.note_replacer(rules, index)
-  }
-
-  lowest_rank = min(yesterday.lowest_rank, today.lowest_rank)
-  last_replacer = max(yesterday.replacing else -1, today.replacing else -1)
-  for index, rule in rules {
-    invariant every other: Int {
-      every began: Int {
-        every minute: Int {
-          holds(pieces, other, began, minute)
-            == (other < index
-              and (began == day - 1 or began == day)
-              and is_in_force(rules, other, began)
-              and reaches(rules[other], began, minute))
-        }
-      }
-    }
-
-    // Even reading the rank can be a cache miss, so that's only done if it could hide the rule.
-    if lowest_rank > Int.min_value() and rule.rank < lowest_rank { continue }
-
-    // The first pass has found that such a rule is in force on neither day.
-    if rule.effect is :replace and index > last_replacer { continue }
-    if rule.is_far_from(today.date) { continue }
-    rules.prefetch(index + prefetch_distance)
-    (starts_yesterday, starts_today) = start_day.in_force_on_each(yesterday, today, rules, index)
-    if starts_yesterday { add_spans(edit pieces, rules, index, yesterday.number) }
+    (starts_yesterday, starts_today) = days.have_in_force(rules, index)
+    if starts_yesterday { add_spans(edit pieces, rules, index, days.yesterday.number) }
     if starts_today { add_spans(edit pieces, rules, index, day) }
   }
 
-  DayPlan { day, replacing: today.replacing, pieces }
+  DayPlan { day, replacing: days.today.replacing(), pieces }
 }
 
 // Makes this the next day's plan, without laying out the present day's spans again.
@@ -110,8 +101,8 @@ internal fn DayPlan.advance<Value: Owned>(edit self, rules: [Rule<Value>], next_
   @day = next_day
 }
 
-// Adds the spans that start on this day, apart from those that are replaced. Returns the position
-// of the rule that replaced them.
+// Adds the spans of the rules that are in force on this day. Returns the position of the rule that
+// replaces it.
 fn add_pieces<Value: Owned>(
   edit pieces: List<Piece>,
   rules: [Rule<Value>],
@@ -120,17 +111,12 @@ fn add_pieces<Value: Owned>(
   proved require every piece in pieces { piece.rule < rules.size }
   claim is_top_replacer(rules, day, result)
   claim every piece in pieces { piece.rule < rules.size }
-  claim every other: Int {
-    every began: Int {
-      every minute: Int {
-        holds(pieces, other, began, minute)
-          == (holds(old pieces, other, began, minute)
-            or (began == day
-              and is_in_force(rules, other, day)
-              and reaches(rules[other], day, minute)))
-      }
-    }
-  }
+  claim gained_spans(
+    old pieces,
+    pieces,
+    rules,
+    (other, began) => began == day and is_in_force(rules, other, day),
+  )
 
   var today = StartDay(day)
   for index, rule in rules {
@@ -138,23 +124,14 @@ fn add_pieces<Value: Owned>(
   }
 
   for index in 0..rules.size {
-    invariant every other: Int {
-      every began: Int {
-        every minute: Int {
-          holds(pieces, other, began, minute)
-            == (holds(old pieces, other, began, minute)
-              or (other < index
-                and began == day
-                and is_in_force(rules, other, day)
-                and reaches(rules[other], day, minute)))
-        }
-      }
-    }
+    invariant gained_spans(old pieces, pieces, rules, (other, began) => {
+      other < index and began == day and is_in_force(rules, other, day)
+    })
 
     if today.has_in_force(rules, index) { add_spans(edit pieces, rules, index, day) }
   }
 
-  today.replacing
+  today.replacing()
 }
 
 // Adds the spans that one rule starts on this day.
@@ -167,15 +144,7 @@ inline fn add_spans<Value: Owned>(
   proved require index < rules.size
   proved require every piece in pieces { piece.rule < rules.size }
   claim every piece in pieces { piece.rule < rules.size }
-  claim every other: Int {
-    every began: Int {
-      every minute: Int {
-        holds(pieces, other, began, minute)
-          == (holds(old pieces, other, began, minute)
-            or (other == index and began == day and reaches(rules[index], began, minute)))
-      }
-    }
-  }
+  claim gained_spans(old pieces, pieces, rules, (other, began) => other == index and began == day)
 
   for span in rules[index].spans {
     start = day * minutes_per_day + span.start

@@ -34,7 +34,7 @@ internal fn Rule.holidays(self) -> Holidays { Holidays { days: @days, more_days:
 // A plain rule has no Easter, shift, further choice or substitute, so its lists alone give its
 // days.
 internal inline fn Rule.is_plain(self) -> Bool {
-  @more_days is none and @substitutes is none and not @days.has_shift_or_easter()
+  @more_days is none and not @days.has_shift_or_easter() and @substitutes is none
 }
 
 // A walk asks this of every rule on every day, so a plain rule mustn't pay for further calls.
@@ -42,9 +42,9 @@ internal inline fn Rule.applies_on(self, date: Date, weekday: Weekday) -> Bool {
   proved require weekday.names(date)
   claim result == is_for(self, time.epoch_day(date))
 
-  if @is_plain() { return @days.matches_lists_but_easter(date, weekday) }
   if @substitutes is some(substitutes) { return substitutes.includes(@holidays(), date) }
   if @more_days is not none { return @holidays().includes(date) }
+  if @is_plain() { return @days.matches_lists_but_easter(date, weekday) }
   @days.includes_by_shift_or_easter(date)
 }
 

@@ -1,20 +1,53 @@
-// Finds which rules are in force on one day, a rule at a time, so that two days can share a pass
-// over the rules.
+// Finds which rules are in force on a day. A first pass over the rules notes the highest one that
+// replaces the day, and then `has_in_force` can answer for each.
 
 import time { Date, DayNumber }
 
 import ./days { Weekday, weekday_of }
 import ./ranking { Rule, is_in_force, outranks, replaces }
 
+// What the rule that replaces a day says about the others, before they're asked about their days.
+pub data Cutoff {
+  // That rule's rank.
+  lowest_rank: Int = Int.min_value(),
+  // How many rules there are up to and including it.
+  replacers_end: Size = 0,
+}
+
+// Even reading the rank can be a cache miss, so that's only done if it could hide the rule.
+inline fn Cutoff.hides<Value: Owned>(self, rule: Rule<Value>) -> Bool {
+  @lowest_rank > Int.min_value() and rule.rank < @lowest_rank
+}
+
+// If a later replacing rule were in force, it would be the one that replaces the day.
+inline fn Cutoff.rules_out<Value: Owned>(self, rule: Rule<Value>, index: Size) -> Bool {
+  rule.effect is :replace and index >= @replacers_end
+}
+
+internal inline fn Cutoff.admits<Value: Owned>(self, rule: Rule<Value>, index: Size) -> Bool {
+  not @hides(rule) and not @rules_out(rule, index)
+}
+
+internal inline fn Cutoff.loosened_by(self, other: Cutoff) -> Cutoff {
+  Cutoff {
+    lowest_rank: min(@lowest_rank, other.lowest_rank),
+    replacers_end: max(@replacers_end, other.replacers_end),
+  }
+}
+
+internal inline fn Cutoff.tightened_by(self, other: Cutoff) -> Cutoff {
+  Cutoff {
+    lowest_rank: max(@lowest_rank, other.lowest_rank),
+    replacers_end: min(@replacers_end, other.replacers_end),
+  }
+}
+
 // A day on which spans may start.
 pub type StartDay {
   pub readonly number: DayNumber,
   pub readonly date: Date,
-  weekday: Weekday,
-  // The position of the highest rule that replaces the day, among those that have been noted.
-  pub readonly replacing: Size? = none,
-  // That rule's rank. Any rule below it is hidden.
-  pub readonly lowest_rank: Int = Int.min_value(),
+  pub readonly weekday: Weekday,
+  pub readonly cutoff: Cutoff = Cutoff {},
 }
   claim time.epoch_day(@date) == @number and @weekday.falls_on(@number)
 
@@ -33,18 +66,21 @@ internal inline fn StartDay.previous(self) -> StartDay? {
   StartDay { number, date, weekday }
 }
 
+// The position of the highest rule that replaces the day, among those that have been noted.
+internal inline fn StartDay.replacing(self) -> Size? { Size.of(@cutoff.replacers_end - 1) }
+
 // The day knows which of the first `count` rules replaces it.
 pub spec fn StartDay.has_noted<Value: Owned>(self, rules: [Rule<Value>], count: Int) -> Bool {
-  (match @replacing {
+  (match @replacing() {
     some(top) => top < count
       and top < rules.size
       and replaces(rules[top], @number)
-      and @lowest_rank == rules[top].rank
-    none => @lowest_rank == Int.min_value()
+      and @cutoff.lowest_rank == rules[top].rank
+    none => @cutoff.lowest_rank == Int.min_value()
   })
     and every index, rule in rules {
       if index < count and replaces(rule, @number) {
-        @replacing is some(top) and (top == index or outranks(rules, top, index))
+        @replacing() is some(top) and (top == index or outranks(rules, top, index))
       }
     }
 }
@@ -58,15 +94,9 @@ internal inline fn StartDay.note_replacer<Value: Owned>(
   claim @has_noted(rules, index + 1)
 
   rule = rules[index]
-  if rule.rank >= @lowest_rank and rule.applies_on(@date, @weekday) {
-    @replacing = index
-    @lowest_rank = rule.rank
+  if not @cutoff.hides(rule) and rule.applies_on(@date, @weekday) {
+    @cutoff = Cutoff { lowest_rank: rule.rank, replacers_end: index + 1 }
   }
-}
-
-// A replacing rule after the one that was found, or when none was, isn't in force on the day.
-inline fn StartDay.rules_out<Value: Owned>(self, rule: Rule<Value>, index: Size) -> Bool {
-  rule.effect is :replace and index > (@replacing else -1)
 }
 
 // Says whether the rule is for this day, and no higher one replaces the day.
@@ -79,31 +109,5 @@ internal inline fn StartDay.has_in_force<Value: Owned>(
   claim result == is_in_force(rules, index, @number)
 
   rule = rules[index]
-  not @rules_out(rule, index) and rule.rank >= @lowest_rank and rule.applies_on(@date, @weekday)
-}
-
-// Gives `has_in_force` for two days at once.
-internal inline fn in_force_on_each<Value: Owned>(
-  a: StartDay,
-  b: StartDay,
-  rules: [Rule<Value>],
-  index: Size,
-) -> (Bool, Bool) {
-  proved require index < rules.size
-    and a.has_noted(rules, rules.size)
-    and b.has_noted(rules, rules.size)
-  claim result == (is_in_force(rules, index, a.number), is_in_force(rules, index, b.number))
-
-  // Most rules are plain and have to be asked about both days. This only finds that out once.
-  rule = rules[index]
-  if rule.is_plain()
-      and not (a.rules_out(rule, index) or b.rules_out(rule, index))
-      and rule.rank >= max(a.lowest_rank, b.lowest_rank) {
-    return (
-      rule.days.matches_lists_but_easter(a.date, a.weekday),
-      rule.days.matches_lists_but_easter(b.date, b.weekday),
-    )
-  }
-
-  (a.has_in_force(rules, index), b.has_in_force(rules, index))
+  @cutoff.admits(rule, index) and rule.applies_on(@date, @weekday)
 }

@@ -10,7 +10,7 @@ fn Extra.add_to(self, edit rule: Rule<Int>, index: Size) {
   if self is :shift | :everything { rule.days.shift = 1 }
   if self is :easter { rule.days.easter = [:western] }
   if self is :more_days | :everything {
-    rule.more_days = [Days { dates: [one_day(index / 24 + 100)] }, Days { easter: [:orthodox] }]
+    rule.more_days = [Days { dates: [one_day(index / 24 + 100)] }]
   }
 
   if self is :substitutes | :everything {
