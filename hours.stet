@@ -3,7 +3,7 @@
 
 pub module
 
-part proofs/walks
+part terms, walk, proofs/walks
 
 import bytes { Bytes }
 import json { Json }
@@ -41,20 +41,6 @@ pub type Effect = ranking.Effect
 
 // `default` is the value of every minute that no rule covers.
 pub data Schedule<Value: Owned + Copy + Equal> { default: Value, rules: List<Rule<Value>> = [] }
-
-// The value that the rules give this minute number. Every call's claims are in terms of this.
-pub spec fn Schedule.value_at(self, minute: Int) -> Value {
-  if winner_at(@rules, minute) is some(index) { @rules[index].value } else { @default }
-}
-
-// The claims' word for "the same value". It's just `==`, unless a value holds a float's NaN, which
-// isn't `==` even to itself.
-pub spec fn alike<Value: Owned + Equal>(a: Value, b: Value) -> Bool { a == b or identical(a, b) }
-
-// Another rule, or the default, takes over at this minute. No value can change at any other.
-pub spec fn Schedule.is_handover(self, minute: Int) -> Bool {
-  winner_at(@rules, minute - 1) != winner_at(@rules, minute)
-}
 
 pub data Lookup<Value: Owned> {
   value: Value,
@@ -189,25 +175,6 @@ pub fn Schedule.stretches(self, period: Period) -> List<Stretch<Value>> {
   stretches
 }
 
-// No stretch is empty, and they lead from `start` to `end` with no gap or overlap.
-pub spec fn covers_exactly<Value: Owned>(
-  stretches: [Stretch<Value>],
-  start: Int,
-  end: Int,
-) -> Bool {
-  if stretches.size == 0 { return start == end }
-  stretches[0].period.start.number == start
-    and stretches[stretches.size - 1].period.end.number == end
-    and (every stretch in stretches { stretch.period.start.number < stretch.period.end.number })
-    and every i in 1..stretches.size { stretches[i - 1].period.end == stretches[i].period.start }
-}
-
-pub spec fn Schedule.agrees_with(self, stretch: Stretch<Value>) -> Bool {
-  every minute in stretch.period.start.number..stretch.period.end.number {
-    alike(@value_at(minute), stretch.value)
-  }
-}
-
 // Returns a date's hours in order of time, leaving out those with the default's value. A span that
 // runs past midnight is listed under the day that it started on, and not under the next.
 pub fn Schedule.hours_on(self, date: Date) -> List<Stretch<Value>> {
@@ -274,38 +241,6 @@ pub fn Schedule.hours_on(self, date: Date) -> List<Stretch<Value>> {
   entries
 }
 
-// The minute is among this day's hours: its winning span started on that day, and doesn't give the
-// default's value. The calendar's last minute is in no period, and so in no day's hours.
-pub spec fn Schedule.is_in_hours(self, day: Int, minute: Int) -> Bool {
-  minute < last_minute
-    and winner_at(@rules, minute) is some(index)
-    and @rules[index].value != @default
-    and day_started(@rules, index, minute) == day
-}
-
-pub spec fn is_inside<Value: Owned>(entries: [Stretch<Value>], minute: Int) -> Bool {
-  any entry in entries {
-    entry.period.start.number <= minute < entry.period.end.number
-  }
-}
-
-// No entry is empty, and each has ended when any later one starts.
-pub spec fn are_in_order<Value: Owned>(entries: [Stretch<Value>]) -> Bool {
-  every j, entry in entries {
-    entry.period.start.number < entry.period.end.number
-      and every i in 0..j { entries[i].period.end.number <= entry.period.start.number }
-  }
-}
-
-// Two entries only touch where another rule takes over with another value.
-pub spec fn Schedule.are_joined(self, entries: [Stretch<Value>]) -> Bool {
-  every i in 1..entries.size {
-    if entries[i - 1].period.end == entries[i].period.start {
-      entries[i - 1].value != entries[i].value and @is_handover(entries[i].period.start.number)
-    }
-  }
-}
-
 pub data Total<Value: Owned> { value: Value, minutes: Int }
 
 // Counts a period's minutes under each value that occurs in it, in order of first appearance.
@@ -366,108 +301,4 @@ pub fn Schedule.totals(self, period: Period) -> List<Total<Value>> {
   }
 
   totals
-}
-
-pub spec fn Schedule.minutes_under(self, value: Value, start: Int, end: Int) -> Int {
-  range_list(start, end).count(minute => alike(@value_at(minute), value))
-}
-
-// Each value that occurs from `start` to `end` is listed once, with its count, and no other is. One
-// that holds a NaN may be listed for several rules, and then those totals add up to its count.
-pub spec fn Schedule.is_tally(self, totals: [Total<Value>], start: Int, end: Int) -> Bool {
-  (every total in totals {
-    0 < total.minutes
-      and (total.value != total.value or total.minutes == @minutes_under(total.value, start, end))
-  })
-    and (every j in 0..totals.size {
-      every i in 0..j { totals[i].value != totals[j].value }
-    })
-    and every value: Value {
-      @minutes_under(value, start, end) == 0 or any total in totals { alike(total.value, value) }
-    }
-    and every value: Value {
-      minutes_listed(totals, value) == @minutes_under(value, start, end)
-    }
-}
-
-// The totals have the values that occur, and once one has appeared, so has each that's listed
-// before it. This lets a NaN's total come later than it should.
-pub spec fn Schedule.is_in_order(self, totals: [Total<Value>], start: Int, end: Int) -> Bool {
-  opaque
-  (every total in totals { @occurs(total.value, start, end) }) and every minute in start..end {
-    (any total in totals { alike(@value_at(minute), total.value) }) and every j in 0..totals.size {
-      every i in 0..j {
-        @value_at(minute) != totals[j].value or @occurs(totals[i].value, start, minute)
-      }
-    }
-  }
-}
-
-pub spec fn Schedule.occurs(self, value: Value, start: Int, end: Int) -> Bool {
-  any minute in start..end { alike(@value_at(minute), value) }
-}
-
-pub spec fn minutes_listed<Value: Owned + Equal>(totals: [Total<Value>], value: Value) -> Int {
-  totals.sum(total => if alike(total.value, value) { total.minutes } else { 0 })
-}
-
-// Returns the first minute after `start` that has another value, or else `limit`.
-fn Schedule.stretch_end(self, edit plan: DayPlan, start: MinuteNumber, limit: Int) -> Int {
-  proved require start < limit <= last_minute + 1 and plan.follows(@rules)
-  claim start < result <= limit and plan.follows(@rules)
-  claim every minute in start..result { alike(@value_at(minute), @value_at(start)) }
-  claim result == limit or (@value_at(result) != @value_at(start) and @is_handover(result))
-
-  first = @winner_by_plan(edit plan, start)
-  value = @value_of(first)
-  var edge = plan.next_edge(start)
-  proof winner_is_steady(self, plan, start, edge)
-  while edge < limit {
-    decreases limit - edge
-
-    // Only edges are looked up, and the minutes between them have the value too.
-    invariant every minute in start..edge {
-      winner_at(@rules, minute) == winner_at(@rules, start) or @value_at(minute) == value
-    }
-
-    // While one rule goes on winning there's no change, even if its value is a NaN.
-    winner = @winner_by_plan(edit plan, edge)
-    if winner != first and @value_of(winner) != value { return edge }
-    spec passed = edge
-    edge = plan.next_edge(edge)
-
-    // Nothing starts or ends in the minutes that were just skipped.
-    proof winner_is_steady(self, plan, passed, edge)
-  }
-
-  limit
-}
-
-// Returns the position of the rule that wins this minute, if the minute is among this day's hours.
-fn Schedule.listed_rule(self, edit plan: DayPlan, day: DayNumber, minute: MinuteNumber) -> Size? {
-  proved require plan.follows(@rules) and minute < last_minute
-  claim plan.follows(@rules) and plan.has_minute(minute)
-  claim result == if @is_in_hours(day, minute) { winner_at(@rules, minute) } else { none }
-
-  index = try @winner_by_plan(edit plan, minute)
-  if @rules[index].value == @default { return none }
-  if plan.start_day(@rules, index, minute) == day { index } else { none }
-}
-
-// Moves the plan to this minute's day if it's for another, so that a walk plans each day once.
-fn Schedule.winner_by_plan(self, edit plan: DayPlan, minute: MinuteNumber) -> Size? {
-  proved require plan.follows(@rules)
-  claim plan.follows(@rules) and plan.has_minute(minute)
-  claim result == winner_at(@rules, minute)
-
-  day = day_of(minute)
-  if day == plan.day + 1 { plan.advance(@rules, day) }
-  if day != plan.day { plan = DayPlan(@rules, day) }
-  plan.winner(@rules, minute)
-}
-
-fn Schedule.value_of(self, winner: Size?) -> Value {
-  proved require if winner is some(index) { index < @rules.size }
-
-  if winner is some(index) { @rules[index].value } else { @default }
 }
