@@ -13,7 +13,7 @@ import ./clock_times { day_of, last_minute, minutes_per_day }
 import ./day_plan { DayPlan }
 import ./days
 import ./easter
-import ./ranking { day_started, outranks, replaces, stands_in, winner_at }
+import ./ranking { day_started, is_top_replacer, stands_in, winner_at }
 import ./substitutes
 
 pub type LocalMinute = clock_times.LocalMinute
@@ -63,23 +63,13 @@ pub fn Schedule.at(self, minute: LocalMinute) -> Lookup<Value> {
   claim result.is_default == (winner is none)
   claim if winner is some(index) { result.rule is some(rule) and identical(rule, @rules[index]) }
 
-  // With no winner, the rule is one that replaces the day, and none that does has a higher rank.
-  claim if winner is none and result.rule is some(rule) {
-    replaces(rule, today) and any listed in @rules { identical(listed, rule) }
-  }
-
-  claim every other in @rules {
-    if winner is none and replaces(other, today) {
-      result.rule is some(rule) and rule.rank >= other.rank
-    }
-  }
-
-  // Of two that have one rank, it's the later.
-  claim if winner is none and result.rule is some(rule) {
-    any best, listed in @rules {
-      identical(listed, rule) and every index, other in @rules {
-        if replaces(other, today) { not outranks(@rules, index, best) }
+  // With no winner, it's the highest rule that replaces the day, or none if no rule does.
+  claim if winner is none {
+    match result.rule {
+      some(rule) => any top, listed in @rules {
+        identical(listed, rule) and is_top_replacer(@rules, today, top)
       }
+      none => is_top_replacer(@rules, today, none)
     }
   }
 
@@ -184,7 +174,7 @@ pub fn Schedule.hours_on(self, date: Date) -> List<Stretch<Value>> {
   }
 
   claim every entry in result { @agrees_with(entry) and entry.value != @default }
-  claim are_in_order(result)
+  claim are_chronological(result)
   claim @are_joined(result)
 
   day = date.day_number()
@@ -248,7 +238,7 @@ pub fn Schedule.totals(self, period: Period) -> List<Total<Value>> {
   claim terminates
   claim @is_tally(result, period.start.number, period.end.number)
   claim result.sum(total => total.minutes) == period.end.number - period.start.number
-  claim @is_in_order(result, period.start.number, period.end.number)
+  claim @follows_first_appearance(result, period.start.number, period.end.number)
   claim result.size <= @rules.size + 1
 
   // This doesn't call `stretches`, whose list would grow with the period.
@@ -266,7 +256,7 @@ pub fn Schedule.totals(self, period: Period) -> List<Total<Value>> {
     invariant totals.sum(total => total.minutes) == start - period.start.number
 
     // A total is added where its value first appears, so they stay in order.
-    invariant @is_in_order(totals, period.start.number, start)
+    invariant @follows_first_appearance(totals, period.start.number, start)
     invariant totals.size == begun.count(position => position is not none)
     invariant every source, position in begun {
       if position is some(index) {

@@ -8,7 +8,7 @@ must not panic
 import time { Date, DayNumber }
 
 import ./clock_times { LocalMinute, Period, last_minute }
-import ./hours { Schedule, Stretch, alike, is_inside }
+import ./hours { Schedule, alike, is_inside }
 import ./ranking { Rule, covers, is_for, is_in_force, makes_up, reaches, replaces, winner_at }
 import ./substitutes { some_free_day_is_nearest }
 
@@ -93,9 +93,7 @@ pub proof fn stretches_agree_with_lookups<Value: Owned + Copy + Equal>(
   minute: LocalMinute,
 ) {
   claim every stretch in schedule.stretches(period) {
-    if stretch.period.start.number <= minute.number < stretch.period.end.number {
-      alike(schedule.at(minute).value, stretch.value)
-    }
+    if stretch.has_minute(minute.number) { alike(schedule.at(minute).value, stretch.value) }
   }
 }
 
@@ -106,7 +104,7 @@ pub proof fn hours_agree_with_lookups<Value: Owned + Copy + Equal>(
   minute: LocalMinute,
 ) {
   claim every entry in schedule.hours_on(date) {
-    if includes(entry, minute.number) { alike(schedule.at(minute).value, entry.value) }
+    if entry.has_minute(minute.number) { alike(schedule.at(minute).value, entry.value) }
   }
 }
 
@@ -119,7 +117,7 @@ pub proof fn no_minute_is_listed_twice<Value: Owned + Copy + Equal>(
 ) {
   claim every i, first in schedule.hours_on(a) {
     every j, second in schedule.hours_on(b) {
-      if includes(first, minute) and includes(second, minute) { a == b and i == j }
+      if first.has_minute(minute) and second.has_minute(minute) { a == b and i == j }
     }
   }
 }
@@ -146,10 +144,6 @@ pub proof fn closed_day_has_no_hours<Value: Owned + Copy + Equal>(
   }
 
   claim if is_closed { schedule.hours_on(date).is_empty() }
-}
-
-spec fn includes<Value: Owned>(entry: Stretch<Value>, minute: Int) -> Bool {
-  entry.period.start.number <= minute < entry.period.end.number
 }
 
 // The next four laws are about the harm that substitutes must never do.
@@ -220,6 +214,13 @@ spec fn Addition.is_highest(self) -> Bool {
   every rule in @before.rules { rule.rank < @exception.rank }
 }
 
+// One of the exception's spans has this minute in it, and starts on a day that it's for.
+spec fn Addition.has_span_over(self, minute: LocalMinute) -> Bool {
+  any day: Int {
+    is_for(@exception, day) and reaches(@exception, day, minute.number)
+  }
+}
+
 spec fn day_of(minute: LocalMinute) -> Int { minute.number.floor_div(1440) }
 
 // An exception changes nothing beyond its own days and the day after each.
@@ -241,11 +242,9 @@ pub proof fn overlay_stays_in_its_spans<Value: Owned + Copy + Equal>(
   addition: Addition<Value>,
   minute: LocalMinute,
 ) {
-  spec is_outside = every day: Int {
-    not (is_for(addition.exception, day) and reaches(addition.exception, day, minute.number))
-  }
-
-  claim if addition.is_valid() and addition.exception.effect is :overlay and is_outside {
+  claim if addition.is_valid()
+      and addition.exception.effect is :overlay
+      and not addition.has_span_over(minute) {
     identical(addition.after.at(minute).value, addition.before.at(minute).value)
   }
 
@@ -294,11 +293,7 @@ pub proof fn highest_rule_applies<Value: Owned + Copy + Equal>(
   addition: Addition<Value>,
   minute: LocalMinute,
 ) {
-  spec is_inside = any day: Int {
-    is_for(addition.exception, day) and reaches(addition.exception, day, minute.number)
-  }
-
-  claim if addition.is_valid() and addition.is_highest() and is_inside {
+  claim if addition.is_valid() and addition.is_highest() and addition.has_span_over(minute) {
     identical(addition.after.at(minute).value, addition.exception.value)
   }
 }

@@ -45,14 +45,16 @@ pub spec fn Schedule.is_in_hours(self, day: Int, minute: Int) -> Bool {
     and day_started(@rules, index, minute) == day
 }
 
+internal spec fn Stretch.has_minute(self, minute: Int) -> Bool {
+  @period.start.number <= minute < @period.end.number
+}
+
 pub spec fn is_inside<Value: Owned>(entries: [Stretch<Value>], minute: Int) -> Bool {
-  any entry in entries {
-    entry.period.start.number <= minute < entry.period.end.number
-  }
+  any entry in entries { entry.has_minute(minute) }
 }
 
 // No entry is empty, and each has ended when any later one starts.
-pub spec fn are_in_order<Value: Owned>(entries: [Stretch<Value>]) -> Bool {
+pub spec fn are_chronological<Value: Owned>(entries: [Stretch<Value>]) -> Bool {
   every j, entry in entries {
     entry.period.start.number < entry.period.end.number
       and every i in 0..j { entries[i].period.end.number <= entry.period.start.number }
@@ -92,7 +94,12 @@ pub spec fn Schedule.is_tally(self, totals: [Total<Value>], start: Int, end: Int
 
 // The totals have the values that occur, and once one has appeared, so has each that's listed
 // before it. This lets a NaN's total come later than it should.
-pub spec fn Schedule.is_in_order(self, totals: [Total<Value>], start: Int, end: Int) -> Bool {
+pub spec fn Schedule.follows_first_appearance(
+  self,
+  totals: [Total<Value>],
+  start: Int,
+  end: Int,
+) -> Bool {
   opaque
   (every total in totals { @occurs(total.value, start, end) }) and every minute in start..end {
     (any total in totals { alike(@value_at(minute), total.value) }) and every j in 0..totals.size {
@@ -109,4 +116,13 @@ pub spec fn Schedule.occurs(self, value: Value, start: Int, end: Int) -> Bool {
 
 pub spec fn minutes_listed<Value: Owned + Equal>(totals: [Total<Value>], value: Value) -> Int {
   totals.sum(total => if alike(total.value, value) { total.minutes } else { 0 })
+}
+
+// These are the former names of two terms above. Only an importer's claims still use them.
+pub spec fn are_in_order<Value: Owned>(entries: [Stretch<Value>]) -> Bool {
+  are_chronological(entries)
+}
+
+pub spec fn Schedule.is_in_order(self, totals: [Total<Value>], start: Int, end: Int) -> Bool {
+  @follows_first_appearance(totals, start, end)
 }

@@ -68,7 +68,7 @@ proof fn order_is_kept<Value: Owned + Copy + Equal>(
 ) {
   spec value = schedule.value_at(start)
 
-  require since <= start < end and schedule.is_in_order(before, since, start)
+  require since <= start < end and schedule.follows_first_appearance(before, since, start)
   require every minute in start..end { alike(schedule.value_at(minute), value) }
   require if after.size == before.size {
     any total in before { alike(total.value, value) }
@@ -80,7 +80,7 @@ proof fn order_is_kept<Value: Owned + Copy + Equal>(
     identical(total.value, if i < before.size { before[i].value } else { value })
   }
 
-  claim schedule.is_in_order(after, since, end)
+  claim schedule.follows_first_appearance(after, since, end)
 
   prove any total in after { alike(value, total.value) }
 }
