@@ -1,46 +1,38 @@
 // A day's hours. January 6, 2027 is a Wednesday. holidays.tests has those under England's holidays.
-import hours { Days, Rule, Schedule, Season, Span }
+import hours { Days, Rule, Schedule, Span }
 
-import ./samples { bar, bar_with, exception, sign }
+import ./answers { sign }
+import ./samples { bar, bar_with, exception, office, yearly }
 
 fn overlay<Value: Owned + Copy>(rank: Int, days: Days, spans: [Str], value: Value) -> Rule<Value> {
   Rule { name: "overlay", rank, days, spans: spans.map(span => Span.parse(span)), value }
 }
 
-fn shop(others: [Rule<Text>]) -> Schedule<Text> {
-  week = Days { weekdays: [:monday, :tuesday, :wednesday, :thursday, :friday] }
-  var schedule = only(overlay<Text>(0, week, ["09:00-17:00"], "open"))
-  schedule.rules.extend(others)
-  schedule
-}
-
 fn only(rule: Rule<Text>) -> Schedule<Text> { Schedule { default: "closed", rules: [rule] } }
 
-fn yearly(day: Str) -> Days { Days { seasons: [Season.parse(day, day)] } }
-
 test "a weekday has its hours, and a closed day has none" {
-  expect sign(shop([]), "2027-01-06") == ["open 09:00 to 17:00"]
-  expect sign(shop([]), "2027-01-09").is_empty()
+  expect sign(office([]), "2027-01-06") == ["open 09:00 to 17:00"]
+  expect sign(office([]), "2027-01-09").is_empty()
 }
 
 test "a lunch break splits the day, and is listed unless it has the default's value" {
   closed = overlay<Text>(1, Days { weekdays: [:wednesday] }, ["12:00-13:00"], "closed")
-  expect sign(shop([closed]), "2027-01-06") == ["open 09:00 to 12:00", "open 13:00 to 17:00"]
-  expect sign(shop([Rule { ..closed, value: "lunch" }]), "2027-01-06")
+  expect sign(office([closed]), "2027-01-06") == ["open 09:00 to 12:00", "open 13:00 to 17:00"]
+  expect sign(office([Rule { ..closed, value: "lunch" }]), "2027-01-06")
     == ["open 09:00 to 12:00", "lunch 12:00 to 13:00", "open 13:00 to 17:00"]
 }
 
 test "two rules' hours are one entry if they touch, and two if they're a minute apart" {
   late = overlay<Text>(0, Days { weekdays: [:thursday] }, ["17:00-20:00"], "open")
-  expect sign(shop([late]), "2027-01-07") == ["open 09:00 to 20:00"]
-  expect sign(shop([Rule { ..late, spans: [Span.parse("17:01-20:00")] }]), "2027-01-07")
+  expect sign(office([late]), "2027-01-07") == ["open 09:00 to 20:00"]
+  expect sign(office([Rule { ..late, spans: [Span.parse("17:01-20:00")] }]), "2027-01-07")
     == ["open 09:00 to 17:00", "open 17:01 to 20:00"]
 }
 
 test "a short day has to replace the usual one, and not overlay it" {
   eve = overlay<Text>(1, yearly("12-24"), ["10:00-13:00"], "open")
-  expect sign(shop([Rule { ..eve, effect: :replace }]), "2027-12-24") == ["open 10:00 to 13:00"]
-  expect sign(shop([eve]), "2027-12-24") == ["open 09:00 to 17:00"]
+  expect sign(office([Rule { ..eve, effect: :replace }]), "2027-12-24") == ["open 10:00 to 13:00"]
+  expect sign(office([eve]), "2027-12-24") == ["open 09:00 to 17:00"]
 }
 
 test "entries are in order of time, whatever the order of the spans" {

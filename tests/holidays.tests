@@ -7,22 +7,8 @@ import sim
 import tasks
 import time { Date }
 
-import ./samples { sign }
-
-// Open from Monday to Friday, apart from these rules.
-fn office(holidays: [Rule<Text>]) -> Schedule<Text> {
-  week = Rule<Text> {
-    name: "week",
-    rank: 0,
-    days: Days { weekdays: [:monday, :tuesday, :wednesday, :thursday, :friday] },
-    spans: [Span.parse("09:00-17:00")],
-    value: "open",
-  }
-
-  var schedule = Schedule<Text> { default: "closed", rules: [week] }
-  schedule.rules.extend(holidays)
-  schedule
-}
+import ./answers { look_up, sign, totals }
+import ./samples { office, yearly }
 
 fn holiday(choices: [Days]) -> Rule<Text> {
   Rule {
@@ -39,8 +25,6 @@ fn holiday(choices: [Days]) -> Rule<Text> {
 fn made_up(choices: [Days], earlier: [Weekday], later: [Weekday]) -> Rule<Text> {
   Rule { ..holiday(choices), substitutes: Substitutes(earlier, later, :instead) }
 }
-
-fn yearly(day: Str) -> Days { Days { seasons: [Season.parse(day, day)] } }
 
 fn dated(first: Str, last: Str) -> Days { Days { dates: [DateRange.parse(first, last)] } }
 
@@ -63,7 +47,7 @@ fn federal() -> Rule<Text> {
 }
 
 // Open every night, with a party for July 4.
-fn bar(observed: Observance) -> Schedule<Text> {
+fn club(observed: Observance) -> Schedule<Text> {
   nights = Rule<Text> {
     name: "nights",
     rank: 0,
@@ -93,16 +77,6 @@ fn days_of(rule: Rule<Text>, first: Str, last: Str) -> List<Text> {
   }
 
   listed
-}
-
-fn look_up(schedule: Schedule<Text>, minute: Str) -> Text {
-  found = schedule.at(LocalMinute.parse(minute))
-  reason = if found.stands_in_for is some(date) { " for {date}" } else { "" }
-  "{found.value}, by {found.rule?.name else "no rule"}{reason}"
-}
-
-fn totals(schedule: Schedule<Text>, start: Str, end: Str) -> List<Text> {
-  schedule.totals(Period.parse(start, end)).map(total => "{total.value} {total.minutes}")
 }
 
 test "a rule has the dates of all its choices, each with its own shift" {
@@ -147,8 +121,8 @@ test "England's holidays and their substitutes have no hours" {
 }
 
 test "a substitute's night is in its hours, and not in its holiday's" {
-  expect sign(bar(:instead), "2027-07-04") == ["open 20:00 to 2027-07-05 02:00"]
-  expect sign(bar(:instead), "2027-07-05") == ["party 22:00 to 2027-07-06 04:00"]
+  expect sign(club(:instead), "2027-07-04") == ["open 20:00 to 2027-07-05 02:00"]
+  expect sign(club(:instead), "2027-07-05") == ["party 22:00 to 2027-07-06 04:00"]
 }
 
 test "a substitute passes another holiday, and may be in another year" {
@@ -196,7 +170,7 @@ test "a substitute's spans start on it, and its holiday is left to the other rul
     (:as_well, ["07-04 22:00 closed", "07-05 04:00 party"]),
   )
 
-  stretches = bar(observed).stretches(Period.parse("2027-07-04 12:00", "2027-07-06 12:00"))
+  stretches = club(observed).stretches(Period.parse("2027-07-04 12:00", "2027-07-06 12:00"))
   ends = stretches.map(stretch => "{stretch.period.end} {stretch.value}".replace("2027-", ""))
   expect ends[..2] == first_night
   expect ends[2..] == ["07-05 22:00 closed", "07-06 04:00 party", "07-06 12:00 closed"]
@@ -235,48 +209,47 @@ test "a weekday that's listed seven times is still one day" {
 
 test "a lookup gives the holiday that a substitute stands in for" {
   english = office([england()])
-  expect look_up(english, "2027-12-27 10:00") == "closed, by holiday for 2027-12-25"
-  expect look_up(english, "2027-12-28 10:00") == "closed, by holiday for 2027-12-26"
-  expect look_up(english, "2022-12-26 10:00") == "closed, by holiday"
-  expect look_up(english, "2022-12-27 10:00") == "closed, by holiday for 2022-12-25"
-  expect look_up(english, "2027-12-25 10:00") == "closed, by no rule"
+  expect look_up(english, "2027-12-27 10:00") == "closed, outside holiday for 2027-12-25"
+  expect look_up(english, "2027-12-28 10:00") == "closed, outside holiday for 2027-12-26"
+  expect look_up(english, "2022-12-26 10:00") == "closed, outside holiday"
+  expect look_up(english, "2022-12-27 10:00") == "closed, outside holiday for 2022-12-25"
+  expect look_up(english, "2027-12-25 10:00") == "closed, outside any rule"
 
   american = office([federal()])
-  expect look_up(american, "2027-07-05 10:00") == "closed, by holiday for 2027-07-04"
-  expect look_up(american, "2027-12-23 10:00") == "closed, by holiday for 2027-12-25"
-  expect look_up(american, "2027-12-24 10:00") == "closed, by holiday"
-  expect look_up(american, "2027-12-31 10:00") == "closed, by holiday for 2028-01-01"
-  expect look_up(american, "0000-01-01 10:00") == "closed, by holiday"
+  expect look_up(american, "2027-07-05 10:00") == "closed, outside holiday for 2027-07-04"
+  expect look_up(american, "2027-12-23 10:00") == "closed, outside holiday for 2027-12-25"
+  expect look_up(american, "2027-12-24 10:00") == "closed, outside holiday"
+  expect look_up(american, "2027-12-31 10:00") == "closed, outside holiday for 2028-01-01"
+  expect look_up(american, "0000-01-01 10:00") == "closed, outside holiday"
 
   crowded = office([made_up([dated("2027-12-25", "2027-12-30")], [], [:saturday, :sunday])])
-  expect look_up(crowded, "2027-12-31 10:00") == "closed, by holiday for 2027-12-25"
-  expect look_up(crowded, "2027-12-26 10:00") == "closed, by holiday"
+  expect look_up(crowded, "2027-12-31 10:00") == "closed, outside holiday for 2027-12-25"
+  expect look_up(crowded, "2027-12-26 10:00") == "closed, outside holiday"
 }
 
 test "a substitute six days earlier is its rule's day, and the holiday no longer is" {
   six: List<Weekday> = [:tuesday, :wednesday, :thursday, :friday, :saturday, :sunday]
   schedule = office([made_up([dated("2027-01-03", "2027-01-03")], six, [])])
-  expect look_up(schedule, "2026-12-28 10:00") == "closed, by holiday for 2027-01-03"
-  expect schedule.at(LocalMinute.parse("2026-12-28 10:00")).is_default
+  expect look_up(schedule, "2026-12-28 10:00") == "closed, outside holiday for 2027-01-03"
   expect sign(schedule, "2026-12-28").is_empty()
-  expect look_up(schedule, "2027-01-03 10:00") == "closed, by no rule"
+  expect look_up(schedule, "2027-01-03 10:00") == "closed, outside any rule"
 }
 
 test "a shifted holiday is made up from the date that it was moved to" {
   rule = made_up([Days { ..yearly("07-01"), shift: 3 }], [], [:sunday])
-  expect look_up(office([rule]), "2027-07-05 10:00") == "closed, by holiday for 2027-07-04"
+  expect look_up(office([rule]), "2027-07-05 10:00") == "closed, outside holiday for 2027-07-04"
 }
 
 test "a span stands in for what the day that it started on does" {
-  expect look_up(bar(each(Observance.all)), "2027-07-06 03:00")
+  expect look_up(club(each(Observance.all)), "2027-07-06 03:00")
     == "party, by holiday for 2027-07-04"
-  expect look_up(bar(:as_well), "2027-07-05 03:00") == "party, by holiday"
-  expect look_up(bar(:as_well), "2027-07-05 04:00") == "closed, by holiday for 2027-07-04"
-  expect look_up(bar(:instead), "2027-07-05 01:00") == "open, by nights"
+  expect look_up(club(:as_well), "2027-07-05 03:00") == "party, by holiday"
+  expect look_up(club(:as_well), "2027-07-05 04:00") == "closed, outside holiday for 2027-07-04"
+  expect look_up(club(:instead), "2027-07-05 01:00") == "open, by nights"
 }
 
 test "if spans from two days cover a minute, the later day counts unless it was replaced" {
-  var schedule = bar(:as_well)
+  var schedule = club(:as_well)
   schedule.rules[1].spans.insert(each(0, 1), Span.parse("03:00-05:00"))
   expect look_up(schedule, "2027-07-05 02:59") == "party, by holiday"
   expect look_up(schedule, "2027-07-05 03:00") == "party, by holiday for 2027-07-04"

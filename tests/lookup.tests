@@ -1,11 +1,7 @@
-import hours { Days, LocalMinute, Rule, Schedule, Span }
+import hours { Days, Rule, Schedule, Span }
 
+import ./answers { look_up }
 import ./samples { bar, bar_with, exception }
-
-fn look_up(schedule: Schedule<Text>, minute: Str) -> Text {
-  found = schedule.at(LocalMinute.parse(minute))
-  "{found.value}, {if found.is_default { "outside" } else { "by" }} {found.rule?.name else "any rule"}"
-}
 
 test "a span includes its start and not its end" {
   expect look_up(bar(), "2027-01-08 19:59") == "closed, outside any rule"

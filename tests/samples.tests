@@ -1,6 +1,7 @@
 // Schedules that several test files use. January 8, 2027 is a Friday.
-import hours { DateRange, Days, Effect, Observance, Rule, Schedule, Span, Substitutes, Weekday }
-import time { Date }
+import hours {
+  DateRange, Days, Effect, Observance, Rule, Schedule, Season, Span, Substitutes, Weekday,
+}
 
 // A bar that opens on Friday and Saturday nights.
 pub fn bar() -> Schedule<Text> {
@@ -33,14 +34,22 @@ pub fn bar_with(exceptions: [Rule<Text>]) -> Schedule<Text> {
   schedule
 }
 
-// Prints a date's hours. A time has its date only if that's another.
-pub fn sign<Value: Owned + Copy + Equal + Shown>(
-  schedule: Schedule<Value>,
-  date: Str,
-) -> List<Text> {
-  entries = schedule.hours_on(Date.parse(date) else panic("a test names a real date"))
-  entries.map(entry => "{entry.value} {entry.period}".replace("{date} ", ""))
+// Open from Monday to Friday, apart from these rules.
+pub fn office(others: [Rule<Text>]) -> Schedule<Text> {
+  week = Rule<Text> {
+    name: "week",
+    rank: 0,
+    days: Days { weekdays: [:monday, :tuesday, :wednesday, :thursday, :friday] },
+    spans: [Span.parse("09:00-17:00")],
+    value: "open",
+  }
+
+  var schedule = Schedule<Text> { default: "closed", rules: [week] }
+  schedule.rules.extend(others)
+  schedule
 }
+
+pub fn yearly(day: Str) -> Days { Days { seasons: [Season.parse(day, day)] } }
 
 pub type Way = stays | earlier | later
 

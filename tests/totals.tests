@@ -1,27 +1,24 @@
-import hours { Days, LocalMinute, Period, Rule, Schedule, Span, Weekday }
+import hours { Days, LocalMinute, Rule, Schedule, Span, Weekday }
 
+import ./answers { totals }
 import ./samples { bar, bar_with, exception }
 
-fn count(schedule: Schedule<Text>, start: Str, end: Str) -> List<Text> {
-  schedule.totals(Period.parse(start, end)).map(total => "{total.value} {total.minutes}")
-}
-
 test "a week's totals add up each value's stretches" {
-  expect count(bar(), "2027-01-04 00:00", "2027-01-11 00:00") == ["closed 9360", "open 720"]
+  expect totals(bar(), "2027-01-04 00:00", "2027-01-11 00:00") == ["closed 9360", "open 720"]
 }
 
 test "only the part of a span that's inside the period counts" {
-  expect count(bar(), "2027-01-09 00:00", "2027-01-10 00:00") == ["open 360", "closed 1080"]
+  expect totals(bar(), "2027-01-09 00:00", "2027-01-10 00:00") == ["open 360", "closed 1080"]
 }
 
 test "a minute that two rules cover counts once" {
   schedule =
     bar_with([exception("2027-01-08", 1, :overlay, ["19:00-21:00", "20:00-22:00"], "private")])
-  expect count(schedule, "2027-01-08 19:00", "2027-01-09 02:00") == ["private 180", "open 240"]
+  expect totals(schedule, "2027-01-08 19:00", "2027-01-09 02:00") == ["private 180", "open 240"]
 }
 
 test "an empty period has no totals" {
-  expect count(bar(), "2027-01-08 20:00", "2027-01-08 20:00").is_empty()
+  expect totals(bar(), "2027-01-08 20:00", "2027-01-08 20:00").is_empty()
 }
 
 test "a break after midnight has to be written on the next day" {
@@ -44,7 +41,7 @@ test "a break after midnight has to be written on the next day" {
   }
 
   schedule = Schedule<Text> { default: "off", rules: [shift, rest] }
-  expect count(schedule, "2027-01-09 00:00", "2027-01-11 00:00") == expected
+  expect totals(schedule, "2027-01-09 00:00", "2027-01-11 00:00") == expected
 }
 
 test "9:00-5:00 is a night of 20 hours" {
@@ -59,5 +56,5 @@ test "9:00-5:00 is a night of 20 hours" {
   schedule = Schedule<Text> { default: "closed", rules: [mondays] }
   expect "{mondays.spans[0]}" == "09:00-05:00"
   expect schedule.at(LocalMinute.parse("2027-01-04 23:00")).value == "open"
-  expect count(schedule, "2027-01-04 00:00", "2027-01-11 00:00") == ["closed 8880", "open 1200"]
+  expect totals(schedule, "2027-01-04 00:00", "2027-01-11 00:00") == ["closed 8880", "open 1200"]
 }

@@ -1,7 +1,7 @@
 // Values of other types than Int and Text, and the places where a float's `==` is odd.
 import hours { Days, LocalMinute, Period, Rule, Schedule, Span }
 
-import ./samples { sign }
+import ./answers { sign }
 
 data Setting { degrees: F64, runs_fan: Bool }
 
