@@ -3,7 +3,8 @@
 import hours { DateRange, Days, LocalMinute, Period, Rule, Schedule, Span, Substitutes, Weekday }
 import time
 
-import ./samples { Weekend, exception }
+import ./samples { exception }
+import ./sketches { Weekend }
 
 test "a night that's made up six days later, over February's end, is found a week on" {
   // February 22, 2027 is a Monday.

@@ -1,18 +1,16 @@
 // Compares the package with the slow model at every minute of a few crowded days.
 import hours { DateRange, Days, Effect, LocalMinute, Period, Rule, Schedule, Span }
-import time
 
 import ./painter { Painting, paint }
+import ./sketches { Few, Place, WholeHours }
 
 // Everything happens in a few days, with few ranks and values, so that rules often meet.
 const day_count = 4
 const minute_count = day_count * 1440
 
-type Few = Int where 0 <= it <= 2
 type Offset = Int where 0 <= it < minute_count
 
-// Hours line up with each other and with midnight, which arbitrary minutes seldom do.
-type SpanSketch = whole_hours(start: time.Hour, extra: time.Hour) | any_minutes(Span)
+type SpanSketch = whole_hours(WholeHours) | any_minutes(Span)
 type SpanSketches = List<SpanSketch> where it.size <= 3
 
 data RuleSketch {
@@ -24,24 +22,17 @@ data RuleSketch {
 }
 
 type RuleSketches = List<RuleSketch> where it.size <= 6
-type Place = calendar_start | around_1970 | leap_day | calendar_end
 
 data World { place: Place, default: Few, rules: RuleSketches }
 
 fn World.minute(self, offset: Int) -> LocalMinute {
-  first = LocalMinute.parse(match @place {
-    :calendar_start => "0000-01-01 00:00"
-    :around_1970 => "1969-12-30 00:00"
-    :leap_day => "2028-02-27 00:00"
-    :calendar_end => "9999-12-28 00:00"
-  })
-
+  first = LocalMinute.parse("{@place.first_date(day_count)} 00:00")
   first.plus_minutes(offset) else panic("a world's minutes are in the calendar")
 }
 
 fn SpanSketch.span(self) -> Span {
   match self {
-    :whole_hours(start, extra) => Span { start: start * 60, minutes: (extra + 1) * 60 }
+    :whole_hours(whole) => whole.span()
     :any_minutes(span) => span
   }
 }

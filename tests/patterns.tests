@@ -1,14 +1,12 @@
 // Compares the package with the slow model over a year and two months, in which weekly patterns,
 // seasons and monthly days lie under exceptions.
 import hours {
-  DateRange, Days, Easter, Effect, LocalMinute, MonthlyDay, Rule, Schedule, Season, Shift, Span,
-  Weekday,
+  DateRange, Days, Easter, Effect, LocalMinute, MonthlyDay, Rule, Schedule, Season, Shift, Weekday,
 }
-import time
 
 import ./calendar { Calendar, CalendarDay }
 import ./painter { Painting, paint }
-import ./samples { Weekend }
+import ./sketches { Few, Weekend, WholeHours }
 
 // Spans are in whole hours here, to keep the model small. model.tests tries single minutes.
 const day_count = 425
@@ -20,7 +18,6 @@ const first_hour = 24
 type HourOffset = Int where first_hour <= it < hour_count
 type DayOffset = Int where 0 <= it < day_count
 type FirstYear = Int where 0 <= it <= 9998
-type Few = Int where 0 <= it <= 2
 
 // An empty list would mostly make a rule do nothing, so each has from one to three items.
 type AtMostTwo<Item> = List<Item> where it.size <= 2
@@ -37,8 +34,7 @@ type Choice =
   | easter(Several<Easter>)
   | shifted(Shift)
 
-data Hours { start: time.Hour, extra: time.Hour }
-data Setting { rank: Few, effect: Effect, spans: Several<Hours>, value: Few }
+data Setting { rank: Few, effect: Effect, spans: Several<WholeHours>, value: Few }
 
 data Exception {
   days: Choice,
@@ -76,7 +72,7 @@ fn Choice.narrow(self, days: Days, dates: [CalendarDay]) -> Days {
 }
 
 fn Setting.rule(self, name: Str, days: Days) -> Rule<Int> {
-  spans = @spans.list().map(span => Span { start: span.start * 60, minutes: (span.extra + 1) * 60 })
+  spans = @spans.list().map(whole => whole.span())
   Rule { name, rank: @rank, effect: @effect, days, spans, value: @value }
 }
 

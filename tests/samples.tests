@@ -1,7 +1,5 @@
 // Schedules that several test files use. January 8, 2027 is a Friday.
-import hours {
-  DateRange, Days, Effect, Observance, Rule, Schedule, Season, Span, Substitutes, Weekday,
-}
+import hours { DateRange, Days, Effect, Rule, Schedule, Season, Span }
 
 // A bar that opens on Friday and Saturday nights.
 pub fn bar() -> Schedule<Text> {
@@ -50,17 +48,3 @@ pub fn office(others: [Rule<Text>]) -> Schedule<Text> {
 }
 
 pub fn yearly(day: Str) -> Days { Days { seasons: [Season.parse(day, day)] } }
-
-pub type Way = stays | earlier | later
-
-// Any valid weekend, in a form that's easy to generate. `workday` overrides its item of `ways`.
-pub data Weekend { ways: [Way; 7], workday: Weekday, observed: Observance }
-
-pub fn Weekend.substitutes(self) -> Substitutes {
-  days = Weekday.all.filter(day => day != @workday)
-  Substitutes {
-    earlier: days.filter(day => @ways[Int(day)] is :earlier),
-    later: days.filter(day => @ways[Int(day)] is :later),
-    observed: @observed,
-  }
-}

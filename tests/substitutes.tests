@@ -1,34 +1,22 @@
 // Compares the package with the slow model over a few weeks that are so full of holidays that they
 // compete for the free days.
-import hours { DateRange, Days, Effect, LocalMinute, Rule, Schedule, Span }
-import time
+import hours { DateRange, Days, Effect, LocalMinute, Rule, Schedule }
 
 import ./calendar { Calendar, CalendarDay }
 import ./painter { paint }
-import ./samples { Weekend }
+import ./sketches { Few, Place, Weekend, WholeHours }
 
 const day_count = 28
 const hour_count = day_count * 24
 
 type HourOffset = Int where 0 <= it < hour_count
-type Few = Int where 0 <= it <= 2
-
-// `skipped` counts the days from January 1 to the first of the weeks.
-table Place      | year: time.Year | skipped: Size {
-  calendar_start | 0               | 0
-  around_1970    | 1969            | 351
-  leap_day       | 2028            | 45
-  calendar_end   | 9999            | 337
-}
-
-data Hours { start: time.Hour, extra: time.Hour }
 
 data RuleSketch {
   rank: Few,
   effect: Effect,
   holidays: [Bool; day_count],
   weekend: Weekend,
-  spans: [Hours; 2],
+  spans: [WholeHours; 2],
   value: Few,
 }
 
@@ -44,7 +32,7 @@ fn RuleSketch.rule(self, name: Str, days: [CalendarDay]) -> Rule<Int> {
     effect: @effect,
     days: Days { dates },
     substitutes: @weekend.substitutes(),
-    spans: @spans.map(span => Span { start: span.start * 60, minutes: (span.extra + 1) * 60 }),
+    spans: @spans.map(whole => whole.span()),
     value: @value,
   }
 }
@@ -55,8 +43,9 @@ test "all five calls follow holidays that compete for substitutes" (
   a: HourOffset,
   b: HourOffset,
 ) {
-  calendar = Calendar(place.year, place.year)
-  first_holiday = calendar.start + place.skipped
+  first_date = place.first_date(day_count)
+  calendar = Calendar(first_date.year, first_date.year)
+  first_holiday = try calendar.days.find_where(day => day.date == first_date)
 
   // The first rule is also tried alone, so that nothing hides its days.
   rules = List.filled_by(each(1, 2), index => {
