@@ -8,7 +8,8 @@ import ./calendar { Calendar, CalendarDay }
 import ./painter { Painting, paint }
 import ./sketches { Few, Weekend, WholeHours }
 
-// Spans are in whole hours here, to keep the model small. model.tests tries single minutes.
+// Spans are in whole hours here, to keep the model small. compare_minutes.tests tries single
+// minutes.
 const day_count = 425
 const hour_count = day_count * 24
 
