@@ -1,6 +1,8 @@
 // Makes a call, and prints its answer as text that's easy to write in a test.
-import hours { LocalMinute, Period, Schedule }
+import hours { DateRange, LocalMinute, Period, Rule, Schedule }
 import time { Date }
+
+import ./samples { office }
 
 // The value is "by" the rule whose span won, and the default is "outside" any that's named.
 pub fn look_up(schedule: Schedule<Text>, minute: Str) -> Text {
@@ -21,4 +23,17 @@ pub fn sign<Value: Owned + Copy + Equal + Shown>(
 ) -> List<Text> {
   entries = schedule.hours_on(Date.parse(date) else panic("a test names a real date"))
   entries.map(entry => "{entry.value} {entry.period}".replace("{date} ", ""))
+}
+
+// Lists the dates from `first` to `last` on which this rule closes the office at 10:00.
+pub fn days_of(rule: Rule<Text>, first: Str, last: Str) -> List<Text> {
+  schedule = office([rule])
+  range = DateRange.parse(first, last)
+  var listed = List<Text>()
+  for date in range.first.through(range.last) {
+    found = schedule.at(LocalMinute.parse("{date} 10:00"))
+    if found.value == "closed" and found.rule?.name == some(rule.name) { listed.push("{date}") }
+  }
+
+  listed
 }

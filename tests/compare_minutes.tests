@@ -1,7 +1,7 @@
 // Compares the package with the slow model at every minute of a few crowded days.
 import hours { DateRange, Days, Effect, LocalMinute, Period, Rule, Schedule, Span }
 
-import ./painter { Painting, paint }
+import ./model { Painting, paint }
 import ./sketches { Few, Place, WholeHours }
 
 // Everything happens in a few days, with few ranks and values, so that rules often meet.

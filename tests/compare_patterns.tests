@@ -5,7 +5,7 @@ import hours {
 }
 
 import ./calendar { Calendar, CalendarDay }
-import ./painter { Painting, paint }
+import ./model { Painting, paint }
 import ./sketches { Few, Weekend, WholeHours }
 
 // Spans are in whole hours here, to keep the model small. compare_minutes.tests tries single

@@ -3,7 +3,7 @@
 import hours { DateRange, Days, Effect, LocalMinute, Rule, Schedule }
 
 import ./calendar { Calendar, CalendarDay }
-import ./painter { paint }
+import ./model { paint }
 import ./sketches { Few, Place, Weekend, WholeHours }
 
 const day_count = 28

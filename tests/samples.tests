@@ -1,5 +1,5 @@
-// Schedules that several test files use. January 8, 2027 is a Friday.
-import hours { DateRange, Days, Effect, Rule, Schedule, Season, Span }
+// Schedules and rules that several test files use. January 8, 2027 is a Friday.
+import hours { DateRange, Days, Effect, Rule, Schedule, Season, Span, Substitutes, Weekday }
 
 // A bar that opens on Friday and Saturday nights.
 pub fn bar() -> Schedule<Text> {
@@ -48,3 +48,35 @@ pub fn office(others: [Rule<Text>]) -> Schedule<Text> {
 }
 
 pub fn yearly(day: Str) -> Days { Days { seasons: [Season.parse(day, day)] } }
+
+pub fn holiday(choices: [Days]) -> Rule<Text> {
+  Rule {
+    name: "holiday",
+    rank: 1,
+    effect: :replace,
+    days: choices[0],
+    more_days: copy choices[1..],
+    spans: [],
+    value: "closed",
+  }
+}
+
+pub fn made_up(choices: [Days], earlier: [Weekday], later: [Weekday]) -> Rule<Text> {
+  Rule { ..holiday(choices), substitutes: Substitutes(earlier, later, :instead) }
+}
+
+pub fn dated(first: Str, last: Str) -> Days { Days { dates: [DateRange.parse(first, last)] } }
+
+pub fn england() -> Rule<Text> {
+  choices = [
+    yearly("01-01"),
+    Days { easter: [:western], shift: -2 },
+    Days { easter: [:western], shift: 1 },
+    Days { monthly: [:nth(1, :monday), :last(:monday)], seasons: [Season.parse("05-01", "05-31")] },
+    Days { monthly: [:last(:monday)], seasons: [Season.parse("08-01", "08-31")] },
+    yearly("12-25"),
+    yearly("12-26"),
+  ]
+
+  made_up(choices, [], [:saturday, :sunday])
+}
