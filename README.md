@@ -34,16 +34,27 @@ fn main() {
   // Friday's night runs on, although Saturday is replaced.
   now = LocalMinute.parse("2027-12-25 01:00")
   found = bar.at(now)
-  Console.print("{found.value}, by {found.rule?.name else "no rule"}")  // open, by weekend
+  Console.print("{found.value}, by {found.rule?.name else "no rule"}")
 
   if bar.next_change(now, 24h) is some(change) {
-    Console.print("{change.value} from {change.at}")  // closed from 2027-12-25 02:00
+    Console.print("{change.value} from {change.at}")
   }
 
   day = Period.parse("2027-12-25 00:00", "2027-12-26 00:00")
   for stretch in bar.stretches(day) { Console.print("{stretch.period}: {stretch.value}") }
   for total in bar.totals(day) { Console.print("{total.value}: {total.minutes} minutes") }
 }
+```
+```text
+open, by weekend
+closed from 2027-12-25 02:00
+2027-12-25 00:00 to 2027-12-25 02:00: open
+2027-12-25 02:00 to 2027-12-25 12:00: closed
+2027-12-25 12:00 to 2027-12-25 15:00: lunch
+2027-12-25 15:00 to 2027-12-26 00:00: closed
+open: 120 minutes
+closed: 1140 minutes
+lunch: 180 minutes
 ```
 
 demo/main.stet is a longer example, with a season, a last Friday and a sign.
@@ -170,12 +181,17 @@ fn main() {
 
   found = office.at(LocalMinute.parse("2027-12-28 10:00"))
   if found.stands_in_for is some(holiday) {
-    Console.print("{found.value}, in place of {holiday}")  // closed, in place of 2027-12-26
+    Console.print("{found.value}, in place of {holiday}")
   }
 
   year = Period.parse("2027-01-01 00:00", "2028-01-01 00:00")
   for total in office.totals(year) { Console.print("{total.value}: {total.minutes} minutes") }
 }
+```
+```text
+closed, in place of 2027-12-26
+closed: 404160 minutes
+open: 121440 minutes
 ```
 
 In 2027 the rule's days are 01-01, 03-26, 03-29, 05-03, 05-31, 08-30, 12-27 and 12-28, and the office
@@ -246,7 +262,7 @@ fn main() {
   }
 }
 ```
-```
+```text
 Monday 09:00-17:00
 Tuesday 09:00-17:00
 Wednesday 09:00-12:00, 13:00-17:00
@@ -284,7 +300,7 @@ fn main() {
   Console.print(json.encode(bar.hours_on(Date { year: 2027, month: 1, day: 8 })))
 }
 ```
-```
+```text
 [{"period":{"start":"2027-01-08 20:00","end":"2027-01-09 02:00"},"value":"open"}]
 ```
 
@@ -322,7 +338,7 @@ fn main() {
   }
 }
 ```
-```
+```text
 closed: 400800 minutes
 open: 124800 minutes
 refused: "schedule.rules[1].days": line 1: date isn't allowed here. Did you mean dates?
