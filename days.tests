@@ -158,10 +158,14 @@ test "a larger shift is refused" {
   expect tasks.isolated(() => Days { shift }) fails tasks.StopReport { .. }
 }
 
+// This doesn't use `matches`. stet also runs a test with its text damaged, and a wrong digit in one
+// of these years would have that list millions of dates.
 test "no date outside the calendar is picked and shifted into it" {
-  expect matches(Days { shift: 2 }, "0000-01-01", "0000-01-03") == "0000-01-03"
-  expect matches(Days { shift: 2 }, "9999-12-30", "9999-12-31") == "9999-12-30 9999-12-31"
-  expect matches(Days { shift: -2 }, "9999-12-29", "9999-12-31") == "9999-12-29"
+  first_days = [1, 2, 3].map(day => Date { year: 0, month: 1, day })
+  last_days = [29, 30, 31].map(day => Date { year: 9999, month: 12, day })
+  expect first_days.filter(date => Days { shift: 2 }.includes(date)) == first_days[2..]
+  expect last_days.filter(date => Days { shift: 2 }.includes(date)) == last_days
+  expect last_days.filter(date => Days { shift: -2 }.includes(date)) == last_days[..1]
 }
 
 test "days that don't exist, and dates that run backward, are refused" {

@@ -189,6 +189,9 @@ pub fn Schedule.hours_on(self, date: Date) -> List<Stretch<Value>> {
   while start < limit {
     decreases limit - start
 
+    // `stet prove` lists these invariants as not built, because some programs in bench/ and test/
+    // never call `hours_on`. That's harmless, since they're proved for each program that does.
+    //
     // The entries have just the day's minutes that have been walked.
     invariant day * 1440 <= start <= limit and plan.follows(@rules)
     invariant every minute: Int {

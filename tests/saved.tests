@@ -1,5 +1,5 @@
-// What an importer saved before there were moving holidays still has to open, and those can be
-// saved too.
+// Saving and reading a schedule. One from before moving holidays still has to open, and those can
+// be saved too. The last tests pin what a list means in JSON if it's null, empty or misspelt.
 import bytes { Bytes }
 import codec
 import hours { DateRange, Days, Period, Rule, Schedule, Season, Substitutes }
