@@ -32,15 +32,11 @@ None.
   February 29, one that ends on it ends on the 28th, and one that starts on it starts on March 1.
 - A shifted day is the rule's day in every way, and a date that the rule has moved away from is left
   to the other rules.
-- A span lasts from one minute to 24 hours. An end that isn't after its start is on the next day, so
-  06:00-06:00 is 24 hours. Something longer, such as a whole weekend, takes a span on each day.
 - Times run from 0000-01-01 00:00 to 9999-12-31 23:59, which is also the latest end of a period. The
   search for a change stops there.
 - Seconds are dropped from a time, before a period's ends are compared. A time with a zone is refused.
 - Seconds are dropped from a horizon too. One of less than a minute, or a negative one, finds no change.
 - An empty period has no stretches and no totals.
-- Changes and stretches go by the value alone, so it's no change when another rule takes over with
-  the same value.
 - A span that a higher rule dropped covers nothing, so it plays no part in `stands_in_for`.
 - The hours of two days are never joined, and what's left of a night after an interruption stays with
   its day even if it starts after midnight.

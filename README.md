@@ -1,10 +1,17 @@
 # hours
 
-Says which value applies at any local time under weekly patterns, seasons and dated exceptions, and
-divides any period into stretches with one value each. It suits opening hours, thermostat programs
-and quiet periods. A value is of any type that can be copied and compared.
+This package says which value applies at any local time, under a weekly pattern with seasons and
+dated exceptions on top. It suits opening hours, thermostat programs and quiet periods. It can also
+find the next change, divide a period into stretches, total the minutes under each value and list a
+day's hours for a sign.
 
-Add it to a project with `stet add DIR scope/hours`, where DIR is this folder.
+## Getting started
+Add the package to a project with `stet add DIR scope/hours`, where DIR is this folder.
+
+You describe your hours as a `Schedule`, which has a default value and a list of rules. Each rule
+gives its value to some spans of time on the days that it chooses. A value can be of any type that can
+be copied and compared. This bar opens on Friday and Saturday nights, but on Christmas Day it only
+serves lunch. The program's output follows it.
 
 ```stet
 import scope/hours { DateRange, Days, LocalMinute, Period, Rule, Schedule, Span }
@@ -59,6 +66,8 @@ lunch: 180 minutes
 
 demo/main.stet is a longer example, with a season, a last Friday and a sign.
 
+A schedule has five calls.
+
 | Call | What it returns |
 |-|-|
 | `at(minute)` | The value, its rule, whether it's the default, and any date that it stands in for. Where no span covers the minute, the rule is the one that replaced the day, if any did. |
@@ -67,16 +76,25 @@ demo/main.stet is a longer example, with a season, a last Friday and a sign.
 | `totals(period)` | The minutes under each value that occurs, in order of first appearance. |
 | `hours_on(date)` | That day's hours, as stretches in order of time, without the default's. |
 
-Spans and periods include their start and not their end. The `parse` functions fail with an
-`InvalidInput` that says what was expected.
+Changes and stretches go by the value alone, so it's no change when another rule takes over with the
+same value.
 
-For each day that it walks through, a call looks at every rule and every range of dates, and its
-time grows with the square of that day's spans. `totals` also compares a value with those it has
-found so far. `hours_on` walks two days. Walking a year takes about 10 ms with 96 spans a day, and
-2 s with 1,440. A lookup in a year of hourly prices, which is 8,760 rules, takes about 0.08 ms.
+## Times and spans
+Spans and periods include their start and not their end. A span lasts from one minute to 24 hours. An
+end that isn't after its start is on the next day, so 06:00-06:00 is 24 hours. Something longer, such
+as a whole weekend, takes a span on each day.
 
-Times are on the wall clock, with no zone, so every day has 1,440 minutes. To ask about the present,
-convert it first: `wall = my_zone.to_local(Clock.now())`, then `LocalMinute.of(wall.date, wall.time)`.
+Times are on the wall clock, with no zone. To ask about the present, convert it first with
+`wall = my_zone.to_local(Clock.now())`, and then `LocalMinute.of(wall.date, wall.time)`.
+
+**Totals are minutes on the clock,** so every day has 1,440. If you pay or bill by them, they're an
+hour out when the clocks change.
+
+Read outside input with the `parse` functions, `Period.new` and `Substitutes.new`, which fail with an
+`InvalidInput` that says what was expected. If you build a value from its fields instead, one that's
+out of range or runs backward panics there, unless the compiler has refused it. That goes for a `Span`,
+`Period`, `DateRange`, `MonthDay`, `MonthlyDay` or `LocalMinute`, for a `Days` with too large a shift,
+and for a `Substitutes` with an impossible weekend.
 
 ## Which rule wins
 - Where spans overlap, the higher `rank` wins, and then the rule that's later in the list. A minute
@@ -89,10 +107,13 @@ convert it first: `wall = my_zone.to_local(Clock.now())`, then `LocalMinute.of(w
   20:00-02:00 whole, and replacing Saturday leaves it whole. To end it at midnight, give Saturday's
   rule a span that covers those hours, such as `Span.all_day()`.
 
-Watch out for two mistakes, since neither is refused:
+Watch out for three mistakes, since none is refused:
 - **"9:00-5:00" is a 20-hour night,** which ends at 05:00 the next day. Write "09:00-17:00".
 - **A replacing rule hides nothing of its own rank.** A holiday at the rank of your weekly hours
   leaves them open, so give it a higher one.
+- **A break after midnight is written on the next day.** In a shift on Saturdays 22:00-06:00, a break
+  at 02:00-02:30 goes on Sundays. On Saturdays it would come before the shift starts, and the shift
+  would still total 480 minutes and not 450.
 
 ## Choosing days
 A date has to match an item of each list that's given. A list that's left out, or null in JSON,
@@ -144,6 +165,8 @@ after any shift. Otherwise it's none. A span goes by the day it started on, and 
 from two days both cover the minute, the later day counts.
 
 ### England's holidays
+This office is closed on England's bank holidays, and makes up those that fall on a weekend.
+
 ```stet
 import scope/hours { Days, LocalMinute, Period, Rule, Schedule, Season, Span, Substitutes }
 
@@ -195,7 +218,7 @@ open: 121440 minutes
 ```
 
 In 2027 the rule's days are 01-01, 03-26, 03-29, 05-03, 05-31, 08-30, 12-27 and 12-28, and the office
-is open for 121,440 minutes. A century's totals take about 30 ms.
+is open for 121,440 minutes.
 
 ## A day's hours
 `hours_on` takes any `time.Date`, and returns entries that are each a `Stretch`, and never empty.
@@ -207,7 +230,14 @@ is open for 121,440 minutes. A century's totals take about 30 ms.
   if both are one rule's. If Saturday interrupts Friday's night, what's left is still Friday's.
 - Hours stop at 9999-12-31 23:59, as a period does.
 
+**Where a night overlaps the next day's hours at one rank, the order of the rules decides which day
+lists the overlap.** Say that you're open on Fridays 20:00-02:00 and all day on Saturdays, both at rank
+0. With the rules in that order, Friday's hours end at midnight, where Saturday's start. In the other
+order, Friday's end and Saturday's start at 02:00. No minute's value changes, but your sign does.
+
 ### A week's sign
+This program prints a shop's hours for a week, and names the next day where a night runs into it.
+
 ```stet
 import scope/hours { DateRange, Days, LocalMinute, Period, Rule, Schedule, Span }
 import time { Date }
@@ -275,6 +305,11 @@ Sunday closed
 ## JSON and bytes
 A record of yours that `is Json` or `is Bytes` can hold a period. It can also hold a schedule, totals,
 a change, stretches or a day's hours, whenever their value can be written in that form.
+
+**Upgrade every reader before you save anything with this version.** A schedule that was saved before
+there were moving holidays still opens, but the package from that time can refuse or misread what's
+saved now. It refuses today's bytes even if the rules use nothing new. With `json.decode`, it takes
+Good Friday for every day, and closes you all year.
 
 ### Publishing hours
 In JSON, a period has a "start" and an "end", each a local time as text, and a stretch has a "period"
@@ -351,82 +386,75 @@ default. The NaNs of two rules get a total each, and it's a change when one take
 other. A day's hours list a rule's NaN even if the default is one too. For "off" or "no value", use
 an optional or a variant.
 
+## Speed
+For each day that it walks through, a call looks at every rule and every range of dates, and its time
+grows with the square of that day's spans. `totals` also compares a value with those it has found so
+far, and `hours_on` walks two days.
+
+A lookup in a year of hourly prices, which is 8,760 rules, takes about 0.08 ms. Walking a year takes
+about 10 ms with 96 spans a day, and 2 s with 1,440. A century's totals under England's holidays take
+about 30 ms.
+
+**A search for a change that finds none walks its whole horizon.** That can take about a minute if the
+horizon reaches the year 9999, so give `next_change` one that's no longer than you need.
+
 ## What's proved
-For any rules, each of the five calls ends without a panic, and these hold:
-- A choice of days gives just the dates that "Choosing days" describes, with its Easters and its
-  shift. A rule applies on those dates, changed only as "Substitutes" describes.
-- No holiday is lost: its rule applies on the holiday itself or on its substitute. A holiday on the
-  weekend gets one substitute, on the nearest free day, if its search comes to one. No two holidays
-  of one rule share a substitute.
-- A lookup gives the value and the rule that "Which rule wins" describes. Where no span covers the
-  minute, it names the highest rule that replaced the day, and the later one in a tie. Its
-  `stands_in_for` is the right holiday if that rule is there by a substitute, and none otherwise.
-- A period's stretches cover it exactly, each agrees with a lookup at every minute inside it, and
-  neighbors have different values.
+For any rules, each of the five calls ends without a panic, and the compiler has proved what follows.
+
+**A rule applies on the right days.** A choice gives just the dates that "Choosing days" describes, and
+they change only as "Substitutes" describes. No holiday is lost, since its rule applies on the holiday
+or on its substitute. A holiday on the weekend gets one substitute, on the nearest free day, if its
+search comes to one. No two holidays of one rule share a substitute.
+
+**A lookup is right.** It gives the value and the rule that "Which rule wins" describes, and the holiday
+that it stands in for, if any. Where no span covers the minute, it names the highest rule that replaced
+the day, and the later one in a tie.
+
+**The other calls agree with lookups at every minute.**
 - The next change is the first minute with another value, and none within the horizon is missed.
+- A period's stretches cover it exactly, and neighbors have different values. A change or a new stretch
+  only comes where another rule, or the default, takes over.
 - Each value that occurs in a period has one total, which is its count of minutes. The totals are in
-  order of first appearance, and add up to the period's length.
-- A change or a new stretch only comes where another rule, or the default, takes over. There's at
-  most one more total than there are rules.
-- `hours_on` lists just the minutes that "A day's hours" describes, in order. No entry is empty or
-  has the default's value, each agrees with a lookup at every minute inside it, and two of one day
-  that touch have different values.
-- Over all dates, no minute is listed twice. None before 9999-12-31 23:59 is missing, unless it has
-  the default's value. A day on which no span starts has no hours, whatever the night before does.
+  order of first appearance and add up to the period's length. There's at most one more than there are
+  rules.
+- A day's hours are just those that "A day's hours" describes, in order. Over all dates, no minute is
+  listed twice, and none before 9999-12-31 23:59 is missing unless it has the default's value. A day
+  on which no span starts has no hours.
 
-Wherever in the list you add an exception (proved.stet):
-- It changes values only on its own days and the day after each. An overlay changes them only during
-  its own spans.
-- It doesn't cut short a night that began on a day that it isn't for, except during its own spans.
-- If its rank is above all others, it applies throughout its spans. If it also replaces two days
-  running and has no spans, the second has only the default.
+**An exception stays within its days,** wherever in the list you add it. It changes values only on those
+days and the day after each, and an overlay only during its own spans. Outside those spans, it doesn't
+cut short a night that began on a day that it isn't for. If its rank is above all others, it applies
+throughout its spans. If it also replaces two days running and has no spans, the second has only the
+default.
 
-A date and a time convert to the right `LocalMinute` and back, and `plus_minutes` moves one by just
-that many minutes. These three keep what they're given, and refuse nothing else:
-- `Period.new` refuses a period that runs backward.
-- `DateRange.parse` refuses a range that runs backward, or text that isn't a real date.
-- `Substitutes.new` refuses a weekday that's named both ways, or a weekend of seven days.
+**Times and ranges keep what you give them.** A date and a time convert to the right `LocalMinute` and
+back, and `plus_minutes` moves one by just that many minutes. `Period.new`, `DateRange.parse` and
+`Substitutes.new` refuse only what runs backward, a date that isn't real or an impossible weekend, and
+always refuse those.
 
 ### Where the proofs stop
-- They're checked for five types of value: Int, Text, F64, a variant with a payload, and a record of
-  floats, a Bool and a Text. The five calls are also checked for the demo's variant. Your own type
-  runs the same code, but isn't proved here, and one with its own `equals` may behave otherwise.
+- They cover values that are an Int, a Text, an F64, one variant with a payload, or one record of
+  floats, a Bool and a Text. Your own type runs the same code but isn't proved here, and one with its
+  own `equals` may behave otherwise.
+- They assume the claims of Stet's `time`, for the lengths of months and the numbering of days.
 - In your program, the five calls keep some run-time checks of indexes and sums, so code under
   `must not panic` can't call them. Write `claim never panics` on your function instead.
-- Each choice of days is proved, but that a rule uses its `days` and all of its `more_days` is only
-  tested.
-- The proofs can't tell one rule's NaN from another's, or from the default's. They still show that
-  stretches and entries agree with lookups, and that the NaNs' totals add up to their minutes. That
-  two such NaNs are kept apart, with a change between them and their own stretches, entries and
-  totals, is only tested. So is that a rule's NaN has just one total, in the right order.
-- The lengths of months and the numbering of days are those of Stet's `time`, whose claims are assumed.
-- Easter is proved equal to a second formula, by epacts. That those are the churches' dates is only
-  tested, against ten known dates, and against a third formula in every year.
-
-## What's checked at run time
-If you build a `Span`, `Period`, `DateRange`, `MonthDay`, `MonthlyDay` or `LocalMinute` from its
-fields, one that's out of range or runs backward panics there, unless the compiler has refused it.
-So does a `Days` with too large a shift, or a `Substitutes` with an impossible weekend. The `parse`
-functions, `Period.new` and `Substitutes.new` fail with an `InvalidInput` instead, and `Shift.of`
-returns none. A period that's read from JSON or bytes is checked every time, and refused if it runs
-backward.
 
 ## What's only tested
-- Reading times, periods, spans and seasons from text, all printing, and what a refusal says.
-- `Period.minutes`, `Span.all_day` and `DateRange.day`.
-- That a program which imports the package can be released. A script tries the five examples above,
-  and eight other types of value. It also tries the sign's wording on generated entries.
-- That a schedule can be saved as JSON or bytes, and one from before moving holidays still opens.
-- That periods and stretches come back unchanged from JSON and from bytes, and what null and misspelt
-  lists mean.
-- How long a call takes. Three scripts walk the whole calendar, from the year 0 to 9999, one of them
-  with a NaN every day and one with England's holidays, whose century has to take under a second.
-  That one also asks for every date's hours. They'd only notice a very large slowdown. So run
-  slow/speed.sh by hand after a change, which times plain schedules of up to 35,040 rules against the
-  package from before moving holidays.
+- **Further choices.** Each choice of days is proved, but that a rule uses its `days` and all of its
+  `more_days` is only tested.
+- **The dates of Easter.** They're proved equal to a second formula. That they're the churches' dates is
+  tested against ten known ones, and against a third formula in every year.
+- **NaNs.** The proofs can't tell one rule's NaN from another's, or from the default's. So it's only
+  tested that they're kept apart, and that each has just one total, in the right order.
+- **Text and small helpers.** Tests cover reading times, periods, spans and seasons, all printing and
+  what a refusal says, as well as `Period.minutes`, `Span.all_day` and `DateRange.day`.
+- **JSON and bytes.** Tests show that schedules, periods and stretches come back unchanged, that an old
+  schedule still opens, and what null and misspelt lists mean. A period is checked each time it's read.
+- **Importing.** Scripts release each example on this page and compare its output with what's shown.
+  They also try the sign on generated entries, and the calls with eight other types of value.
+- **Speed.** Scripts walk the whole calendar, but would only notice a very large slowdown. slow/speed.sh
+  compares many loads with earlier versions, and has to be run by hand.
 
-All five calls are also compared with a slow model on generated schedules of Ints. Some last four
-days, and are compared at every minute. Others last 14 months, with a weekly pattern, a season and a
-monthly day under exceptions that may move, and are compared at every hour. So are four weeks that are
-crowded with holidays, under any weekend. The model counts out its own calendar. The four-day ones
-are also walked with NaNs among their values.
+As a second check, all five calls are compared with a slow model that counts out its own calendar. Its
+schedules are generated, and range from four crowded days to 14 months with moving holidays.
