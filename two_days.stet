@@ -39,6 +39,7 @@ internal inline fn TwoDays.ending_on<Value: Owned>(
 
   var today = StartDay(day), yesterday = try today.previous()
   for index, rule in rules {
+    // A rule that's passed over replaces neither day.
     invariant yesterday.has_noted(rules, index) and today.has_noted(rules, index)
 
     if rule.effect is not :replace or rule.is_far_from(today.date) { continue }
