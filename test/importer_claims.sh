@@ -1,7 +1,7 @@
 #!/bin/sh
 # Proves an importer's claims, which are stated in the package's terms.
 set -eu
-. importer/setup.sh
+. test/importer/setup.sh
 
-cp "$sources/claims.stet" src/main.stet
+cp "$sources/claims.stet.in" src/main.stet
 stet prove

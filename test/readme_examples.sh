@@ -1,7 +1,7 @@
 #!/bin/sh
 # Releases each of README.md's examples, and compares what it prints with what README.md shows.
 set -eu
-. importer/setup.sh
+. test/importer/setup.sh
 
 for example in "$examples"/*.stet; do
   echo "$example"

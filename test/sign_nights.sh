@@ -1,7 +1,7 @@
 #!/bin/sh
 # Runs README.md's sign with other late nights.
 set -eu
-. importer/setup.sh
+. test/importer/setup.sh
 
 # Takes the night, Friday's line and any file with a further rule. No other line may change.
 check_sign() {
@@ -13,4 +13,4 @@ check_sign() {
 check_sign 17:00-10:00 'Friday 09:00-Sat 10:00'
 check_sign 17:00-24:00 'Friday 09:00-24:00'
 check_sign 00:00-24:00 'Friday 00:00-24:00'
-check_sign 17:00-06:00 'Friday 09:00-Sat 02:00, Sat 02:30-Sat 06:00' "$sources/night_break.rule"
+check_sign 17:00-06:00 'Friday 09:00-Sat 02:00, Sat 02:30-Sat 06:00' "$sources/night_break.in"

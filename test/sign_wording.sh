@@ -1,8 +1,8 @@
 #!/bin/sh
 # Tests the wording of README.md's sign on generated entries.
 set -eu
-. importer/setup.sh
+. test/importer/setup.sh
 
 cp "$sign.stet" src/main.stet
-cp "$sources/sign.tests" src/main.tests
+cp "$sources/sign.tests.in" src/main.tests
 stet test

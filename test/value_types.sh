@@ -1,9 +1,9 @@
 #!/bin/sh
 # Releases an importer with eight types of value, since generic code is checked again for each.
 set -eu
-. importer/setup.sh
+. test/importer/setup.sh
 
-cp "$sources/value_types.stet" src/main.stet
+cp "$sources/value_types.stet.in" src/main.stet
 stet release > report
 out/main
 

@@ -3,11 +3,12 @@
 #
 # Scripts in test/ read this in. They find this folder's files in $sources, and README.md's examples
 # in $examples. Each is named after its heading: HEADING.stet, and HEADING.txt for what it prints.
+# The Stet here only builds in that project, so its files end in .in, and stet leaves them alone.
 
 package=$PWD
 folder=$(mktemp -d)
 trap 'rm -rf "$folder"' EXIT
-sources=$package/importer
+sources=$package/test/importer
 examples=$folder/examples
 sign="$examples/A week's sign"
 
