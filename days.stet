@@ -133,14 +133,15 @@ fn Weekday.includes(self, date: Date) -> Bool {
 fn MonthlyDay.includes(self, date: Date) -> Bool {
   claim result == @names(date)
 
-  days_left = time.days_in_month(date.year, date.month) - date.day
   match self {
     :day(day) => date.day == day
-    :last_day => days_left == 0
+    :last_day => days_left(date) == 0
     :nth(occurrence, weekday) => date.day.ceil_div(7) == occurrence and weekday.includes(date)
-    :last(weekday) => days_left < 7 and weekday.includes(date)
+    :last(weekday) => days_left(date) < 7 and weekday.includes(date)
   }
 }
+
+fn days_left(date: Date) -> Int { time.days_in_month(date.year, date.month) - date.day }
 
 // Reads two days such as 06-01 and 08-31, each with its month first.
 pub fn Season.parse(first: Str, last: Str) -> Season fails InvalidInput {

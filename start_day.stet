@@ -62,8 +62,7 @@ internal inline fn StartDay.previous(self) -> StartDay? {
 
   // Finding a date from its number is much of a small schedule's lookup.
   date = Date { ..@date, day: @date.day - 1 }
-  weekday: Weekday = if @weekday is :monday { :sunday } else { Weekday.all[Int(@weekday) - 1] }
-  StartDay { number, date, weekday }
+  StartDay { number, date, weekday: weekday_of(number) }
 }
 
 // The position of the highest rule that replaces the day, among those that have been noted.

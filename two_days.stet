@@ -11,6 +11,13 @@ import ./start_day { Cutoff, StartDay }
 // How many rules ahead a pass asks for the one that it will read.
 const prefetch_distance = 16
 
+// This many rules stay in the cache, so asking for them only takes time.
+const max_cached_rules = 1024
+
+inline fn fetch_ahead<Value: Owned>(rules: [Rule<Value>], index: Size) {
+  if rules.size > max_cached_rules { rules.prefetch(index + prefetch_distance) }
+}
+
 pub type TwoDays {
   pub readonly yesterday: StartDay,
   pub readonly today: StartDay,
@@ -43,7 +50,7 @@ internal inline fn TwoDays.ending_on<Value: Owned>(
     invariant yesterday.has_noted(rules, index) and today.has_noted(rules, index)
 
     if rule.effect is not :replace or rule.is_far_from(today.date) { continue }
-    rules.prefetch(index + prefetch_distance)
+    fetch_ahead(rules, index)
     yesterday.note_replacer(rules, index)
     today.note_replacer(rules, index)
   }
@@ -65,7 +72,7 @@ internal inline fn TwoDays.have_in_force<Value: Owned>(
 
   rule = rules[index]
   if not @loose.admits(rule, index) or rule.is_far_from(@today.date) { return (false, false) }
-  rules.prefetch(index + prefetch_distance)
+  fetch_ahead(rules, index)
 
   // Most rules are plain and have to be asked about both days. This only finds that out once.
   if rule.is_plain() and @strict.admits(rule, index) {
