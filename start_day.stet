@@ -25,7 +25,7 @@ inline fn Cutoff.rules_out<Value: Owned>(self, rule: Rule<Value>, index: Size) -
 }
 
 internal inline fn Cutoff.admits<Value: Owned>(self, rule: Rule<Value>, index: Size) -> Bool {
-  not @hides(rule) and not @rules_out(rule, index)
+  not @rules_out(rule, index) and not @hides(rule)
 }
 
 internal inline fn Cutoff.loosened_by(self, other: Cutoff) -> Cutoff {
