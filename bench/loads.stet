@@ -14,6 +14,7 @@ pub type Shape =
   | nights
   | every_day
   | hidden
+  | flat_rate
   | replacing
   | replacing_two_dates
   | replacing_seasons
@@ -34,11 +35,22 @@ fn hourly_price(index: Size) -> Rule<Int> {
   }
 }
 
+fn flat_rate_for_2027() -> Rule<Int> {
+  Rule {
+    name: "flat rate",
+    rank: 1,
+    effect: :replace,
+    days: Days { dates: [DateRange.parse("2027-01-01", "2027-12-31")] },
+    spans: [Span.all_day()],
+    value: 7,
+  }
+}
+
 fn Shape.rule(self, index: Size) -> Rule<Int> {
   var rule = hourly_price(index)
   day = index / 24
   match self {
-    :prices | :hidden | :replacing => {}
+    :prices | :hidden | :flat_rate | :replacing => {}
     :two_dates | :replacing_two_dates => rule.days = Days {
       dates: [one_day(day), one_day(day + 365)],
     }
@@ -65,6 +77,7 @@ pub fn Shape.schedule(self, size: Size) -> Schedule<Int> {
     rules.push(Rule { ..hourly_price(size), rank: 1, effect: :replace, days: Days {} })
   }
 
+  if self is :flat_rate { rules.push(flat_rate_for_2027()) }
   Schedule { default: 0, rules }
 }
 

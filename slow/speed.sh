@@ -1,8 +1,8 @@
 #!/bin/sh
 # Checks that the package gives the same answers as it did, and is no slower. Plain schedules are
-# compared with the commit before moving holidays. Those holidays and `hours_on` are compared with a
-# later one. Run it from the project's top, on a machine that's otherwise idle. To compare both with
-# another commit, name it as the argument.
+# compared with the commit before moving holidays. Those holidays, `hours_on` and large schedules on
+# their replaced days are compared with a later one. Run it from the project's top, on a machine
+# that's otherwise idle. To compare both with another commit, name it as the argument.
 set -eu
 
 folder=$(mktemp -d)
@@ -53,6 +53,15 @@ for shape in prices two_dates seasons monthly nights every_day hidden \
 done
 
 build_both newer_loads "${1:-93740f9}"
+compare 15 110 nothing flat_rate 35040 at 2000
+for shape in hidden flat_rate; do
+  for size in 17520 35040; do
+    for call in at next_change stretches totals hours_on; do
+      compare 15 110 nothing $shape $size $call 100
+    done
+  done
+done
+
 for extra in nothing shift easter more_days substitutes everything; do
   for shape in prices nights replacing replacing_seasons; do
     for size in 1 7 365 8760; do
