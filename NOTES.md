@@ -25,6 +25,8 @@ None.
 12. A schedule that uses no Easter, shift, further choice or substitute, large or small, is no slower
     than before moving holidays (2c1e2c8).
 13. No period that I read runs backward.
+14. A large schedule is no slower on its replaced days than at 93740f9, and no other load takes over
+    a tenth longer than it did there.
 
 ## Other rules
 - A month that lacks a chosen day, such as a 31st or a fifth Friday, is skipped.

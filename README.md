@@ -453,8 +453,9 @@ always refuse those.
   schedule still opens, and what null and misspelt lists mean. A period is checked each time it's read.
 - **Importing.** Scripts release each example on this page and compare its output with what's shown.
   They also try the sign on generated entries, and the calls with eight other types of value.
-- **Speed.** Scripts walk the whole calendar, but would only notice a very large slowdown. slow/speed.sh
-  compares many loads with earlier versions, and has to be run by hand.
+- **Speed.** Scripts walk the whole calendar, but would only notice a very large slowdown. Another,
+  which needs Valgrind, checks how often each call misses a simulated cache in a large schedule.
+  slow/speed.sh times many loads against earlier versions, and has to be run by hand.
 
 As a second check, all five calls are compared with a slow model that counts out its own calendar. Its
 schedules are generated, and range from four crowded days to 14 months with moving holidays.

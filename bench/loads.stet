@@ -15,6 +15,7 @@ pub type Shape =
   | every_day
   | hidden
   | flat_rate
+  | flat_rate_first
   | replacing
   | replacing_two_dates
   | replacing_seasons
@@ -50,7 +51,7 @@ fn Shape.rule(self, index: Size) -> Rule<Int> {
   var rule = hourly_price(index)
   day = index / 24
   match self {
-    :prices | :hidden | :flat_rate | :replacing => {}
+    :prices | :hidden | :flat_rate | :flat_rate_first | :replacing => {}
     :two_dates | :replacing_two_dates => rule.days = Days {
       dates: [one_day(day), one_day(day + 365)],
     }
@@ -72,6 +73,7 @@ fn Shape.rule(self, index: Size) -> Rule<Int> {
 
 pub fn Shape.schedule(self, size: Size) -> Schedule<Int> {
   var rules = List<Rule<Int>>()
+  if self is :flat_rate_first { rules.push(flat_rate_for_2027()) }
   for index in 0..size { rules.push(@rule(index)) }
   if self is :hidden {
     rules.push(Rule { ..hourly_price(size), rank: 1, effect: :replace, days: Days {} })

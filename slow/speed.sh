@@ -54,7 +54,7 @@ done
 
 build_both newer_loads "${1:-93740f9}"
 compare 15 110 nothing flat_rate 35040 at 2000
-for shape in hidden flat_rate; do
+for shape in hidden flat_rate flat_rate_first; do
   for size in 17520 35040; do
     for call in at next_change stretches totals hours_on; do
       compare 15 110 nothing $shape $size $call 100
