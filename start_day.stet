@@ -24,8 +24,9 @@ inline fn Cutoff.rules_out<Value: Owned>(self, rule: Rule<Value>, index: Size) -
   rule.effect is :replace and index >= @replacers_end
 }
 
+// The rank is tested first, so that nothing else of a hidden rule is read.
 internal inline fn Cutoff.admits<Value: Owned>(self, rule: Rule<Value>, index: Size) -> Bool {
-  not @rules_out(rule, index) and not @hides(rule)
+  not @hides(rule) and not @rules_out(rule, index)
 }
 
 internal inline fn Cutoff.loosened_by(self, other: Cutoff) -> Cutoff {
