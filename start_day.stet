@@ -21,7 +21,7 @@ inline fn Cutoff.hides<Value: Owned>(self, rule: Rule<Value>) -> Bool {
 
 // If a later replacing rule were in force, it would be the one that replaces the day.
 inline fn Cutoff.rules_out<Value: Owned>(self, rule: Rule<Value>, index: Size) -> Bool {
-  rule.effect is :replace and index >= @replacers_end
+  index >= @replacers_end and rule.effect is :replace
 }
 
 // The rank is tested first, so that nothing else of a hidden rule is read.
